@@ -1,0 +1,87 @@
+// What the manager records about one day, and what that says about who was on duty when.
+
+pub type Soles = Decimal(2)
+pub type Amount = Soles where it >= 0
+
+type Hundredths = Decimal(2)
+pub type Weight = Hundredths where it >= 0
+pub type Percent = Hundredths where 0 <= it <= 100
+
+// Minutes since the midnight that began the day. Service may run on through the following day.
+pub type Minute = Int where 0 <= it <= 48 * 60
+
+// A stretch of time that includes `from` and not `to`, so adjoining spans share no minute.
+pub data Span { from: Minute, to: Minute } where from < to
+
+pub fn Span.has(self, minute: Minute) -> Bool { @from <= minute < @to }
+
+pub fn Span.overlaps(self, other: Span) -> Bool { @from < other.to and other.from < @to }
+
+pub data Role {
+  weight: Weight,              // for time on duty while a table is seated
+  prep_weight: Weight = 0,     // for time on duty before the restaurant opens
+  all_sections: Bool = false,  // serves every table, and so needs no assignment
+}
+
+pub data Shift { role: Role, during: Span }
+pub data Assignment { section: Text, during: Span }
+
+// Overlapping shifts would leave the person's role in doubt. Assignments and breaks may overlap.
+pub data Person {
+  name: Text,
+  shifts: List<Shift>,
+  assignments: List<Assignment> = [],
+  breaks: List<Span> = [],
+} where not has_overlap(shifts)
+
+pub fn has_overlap(shifts: [Shift]) -> Bool {
+  for later, shift in shifts {
+    if shifts[..later].any(earlier => earlier.during.overlaps(shift.during)) { return true }
+  }
+
+  false
+}
+
+// One party's meal. A table that's seated twice in a day has two of these.
+pub data Table { name: Text, section: Text, seated: Span, tip: Amount }
+
+pub data Day {
+  opening: Minute,        // when the restaurant opened, and preparation ended
+  prep_percent: Percent,  // the cooks' portion of each tip
+  staff: List<Person>,
+  tables: List<Table>,
+}
+
+// The two kinds of work that earn a share.
+pub type Work = floor(section: Text) | prep
+
+// Returns none if the person has no shift at that minute.
+pub fn Person.role_at(self, minute: Minute) -> Role? {
+  @shifts.first_where(shift => shift.during.has(minute))?.role
+}
+
+// How much the person counts toward some work during one minute. It's 0 if they're off duty.
+pub fn Person.weight_at(self, work: Work, minute: Minute) -> Weight {
+  // Nobody counts outside their shifts, on a break, or in a section that they aren't serving.
+  claim if result > 0 {
+    not @breaks.any(pause => pause.from <= minute < pause.to) and any shift in @shifts {
+      shift.during.from <= minute < shift.during.to and match work {
+        :floor(section) =>
+          result == shift.role.weight and (shift.role.all_sections or @is_assigned(section, minute))
+        :prep => result == shift.role.prep_weight
+      }
+    }
+  }
+
+  role = @role_at(minute) else return 0
+  if @breaks.any(pause => pause.has(minute)) { return 0 }
+  match work {
+    :floor(section) if role.all_sections or @is_assigned(section, minute) => role.weight
+    :floor(_) => 0
+    :prep => role.prep_weight
+  }
+}
+
+pub fn Person.is_assigned(self, section: Str, minute: Minute) -> Bool {
+  @assignments.any(each => each.during.has(minute) and each.section == section)
+}
