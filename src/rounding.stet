@@ -1,0 +1,101 @@
+// Turns exact proportions into whole coins, by the largest remainder method.
+//
+// std's `split_by_weights` does the same for weights that fit in an Int. Points for a meal with
+// many changes of staff don't.
+import big { Nat }
+
+pub fn nat(number: Int) -> Nat {
+  require number >= 0
+
+  claim result.value() == number
+
+  Nat.from_u64(u64(number))
+}
+
+// Divides the coins in proportion to the points. Returns none if there are coins to give and nobody
+// has any points. Each share is rounded down, and the coins that are left go to those who lost the
+// most by that, or to the earlier of two who lost the same.
+pub fn apportion(coins: Int, points: [Nat]) -> List<Int>? {
+  require coins >= 0
+
+  spec all_points = points.sum(each => each.value())
+  claim (result is none) == (coins > 0 and every each in points { each.value() == 0 })
+  claim if result is some(shares) {
+    shares.size == points.size
+      and shares.sum() == coins
+      and every i, share in shares { share >= 0 and (share == 0 or points[i].value() > 0) }
+  }
+
+  // Each share is less than a coin away from the exact one.
+  claim if result is some(shares) and all_points > 0 {
+    every i, share in shares {
+      (share - 1) * all_points < coins * points[i].value() < (share + 1) * all_points
+    }
+  }
+
+  whole = total(points)
+  if whole.is_zero() {
+    return if coins == 0 { List.filled(points.size, 0) } else { none }
+  }
+
+  var shares = List<Int>(), losses = List<Nat>()
+  for at, each in points {
+    invariant shares.size == at and losses.size == at
+    invariant every i in 0..at {
+      shares[i] >= 0
+        and losses[i].value() < all_points
+        and shares[i] * all_points + losses[i].value() == coins * points[i].value()
+    }
+
+    invariant shares.sum() * all_points + losses.sum(loss => loss.value())
+      == coins * points[..at].sum(earlier => earlier.value())
+
+    exact = nat(coins).mul(each).div_rem(whole) else panic("the whole isn't 0")
+    shares.push(Int(exact.quotient.to_u64() else panic("a share is at most all the coins")))
+    losses.push(exact.remainder)
+  }
+
+  var left = coins - shares.sum()
+  while left > 0 {
+    invariant shares.size == points.size and losses.size == points.size
+    invariant left >= 0 and shares.sum() + left == coins
+    invariant losses.sum(loss => loss.value()) >= left * all_points
+    invariant every i, share in shares {
+      spec excess = share * all_points - coins * points[i].value()
+      share >= 0
+        and -all_points < excess < all_points
+        and losses[i].value() == max(-excess, 0)
+        and (share == 0 or points[i].value() > 0)
+    }
+
+    next = find_largest(losses)
+    shares[next] += 1
+    losses[next] = Nat.zero()
+    left -= 1
+  }
+
+  shares
+}
+
+fn total(numbers: [Nat]) -> Nat {
+  claim result.value() == numbers.sum(number => number.value())
+
+  var sum = Nat.zero()
+  for number in numbers { sum = sum.add(number) }
+  sum
+}
+
+// Returns the position of the largest number, or of the first if several are equal.
+fn find_largest(numbers: [Nat]) -> Size {
+  require numbers.size > 0
+
+  claim result < numbers.size
+  claim every number in numbers { number.value() <= numbers[result].value() }
+
+  var largest: Size = 0
+  for at, number in numbers {
+    if number.compare(numbers[largest]) > 0 { largest = at }
+  }
+
+  largest
+}
