@@ -3,7 +3,7 @@
 pub type Soles = Decimal(2)
 pub type Amount = Soles where it >= 0
 
-type Hundredths = Decimal(2)
+pub type Hundredths = Decimal(2)
 pub type Weight = Hundredths where it >= 0
 pub type Percent = Hundredths where 0 <= it <= 100
 
@@ -12,6 +12,8 @@ pub type Minute = Int where 0 <= it <= 48 * 60
 
 // A stretch of time that includes `from` and not `to`, so adjoining spans share no minute.
 pub data Span { from: Minute, to: Minute } where from < to
+
+pub fn Span.minutes(self) -> Minute { @to - @from }
 
 pub fn Span.has(self, minute: Minute) -> Bool { @from <= minute < @to }
 

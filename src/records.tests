@@ -1,7 +1,4 @@
-const waiter = Role { weight: 3 }
-const cook = Role { weight: 1, prep_weight: 2, all_sections: true }
-
-fn span(from: Minute, to: Minute) -> Span { Span { from, to } }
+import ./helpers { cook, span, waiter }
 
 // Rosa cooks until minute 10, and then waits on the terrace and later the hall.
 fn rosa() -> Person {

@@ -1,0 +1,103 @@
+// Cuts a meal, or the morning's preparation, wherever the staff on duty change.
+//
+// The records are only read through `weight_at`, a minute at a time. So where one record ends and
+// the next begins makes no difference, unless somebody's weight changes there.
+import ./records { Minute, Person, Span, Weight, Work }
+
+// Each person's weight, in the order of the staff list.
+pub type Crew = List<Weight>
+
+// A time during which the crew didn't change.
+pub data Stretch { during: Span, crew: Crew }
+
+pub fn cut(staff: [Person], work: Work, span: Span) -> List<Stretch> {
+  // The stretches follow one another from the span's start to its end, and each is a real change.
+  claim result.size > 0
+  claim result[0].during.from == span.from and result[result.size - 1].during.to == span.to
+  claim every i in 1..result.size {
+    result[i - 1].during.to == result[i].during.from and result[i - 1].crew != result[i].crew
+  }
+
+  claim every stretch in result {
+    span.from <= stretch.during.from and stretch.during.to <= span.to
+  }
+
+  // A stretch's crew is right for every minute of it.
+  claim every stretch in result { stretch.crew.size == staff.size }
+  claim every stretch in result {
+    every minute in stretch.during.from..stretch.during.to {
+      every i, person in staff { stretch.crew[i] == person.weight_at(work, minute) }
+    }
+  }
+
+  join_equal(span, crews_by_minute(staff, work, span))
+}
+
+fn crews_by_minute(staff: [Person], work: Work, span: Span) -> List<Crew> {
+  claim result.size == span.minutes()
+  claim every offset, crew in result {
+    crew.size == staff.size
+      and every i, person in staff { crew[i] == person.weight_at(work, span.from + offset) }
+  }
+
+  var crews = List<Crew>()
+  for minute in span.from..span.to {
+    crews.push(staff.map(person => person.weight_at(work, minute)))
+  }
+
+  crews
+}
+
+// Joins each run of minutes that have the same crew.
+fn join_equal(span: Span, crews: [Crew]) -> List<Stretch> {
+  require crews.size == span.minutes()
+
+  claim result.size > 0
+  claim result[0].during.from == span.from and result[result.size - 1].during.to == span.to
+  claim every i in 1..result.size {
+    result[i - 1].during.to == result[i].during.from and result[i - 1].crew != result[i].crew
+  }
+
+  claim every stretch in result { is_run(stretch, span, crews) }
+
+  var stretches = List<Stretch>(), from = span.from
+  for minute in span.from..span.to {
+    invariant span.from <= from <= minute and (minute < span.to or from == span.to)
+    invariant every earlier in from..minute {
+      crews[earlier - span.from] == crews[minute - span.from]
+    }
+
+    invariant every stretch in stretches { is_run(stretch, span, crews) }
+    invariant if stretches.last() is some(last) {
+      stretches[0].during.from == span.from
+        and last.during.to == from
+        and (minute == span.to or last.crew != crews[minute - span.from])
+    } else {
+      from == span.from
+    }
+
+    invariant every i in 1..stretches.size {
+      stretches[i - 1].during.to == stretches[i].during.from
+        and stretches[i - 1].crew != stretches[i].crew
+    }
+
+    crew = crews[minute - span.from]
+    next = minute + 1
+    if next == span.to or crews[next - span.from] != crew {
+      stretches.push(Stretch { during: Span { from, to: next }, crew })
+      from = next
+    }
+  }
+
+  stretches
+}
+
+spec fn is_run(stretch: Stretch, span: Span, crews: [Crew]) -> Bool {
+  crews.size == span.to - span.from
+    and span.from <= stretch.during.from
+    and stretch.during.to <= span.to
+    and stretch.crew == crews[stretch.during.from - span.from]
+    and every minute in stretch.during.from..stretch.during.to {
+      stretch.crew == crews[minute - span.from]
+    }
+}
