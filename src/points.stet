@@ -1,0 +1,101 @@
+// Works out what each person earned, as whole numbers that are in the exact proportions. Nothing is
+// rounded here, so a meal's cuts can't gain or lose anybody a coin.
+import big { Nat }
+import ./rounding { nat }
+import ./stretches { Crew, Stretch }
+
+spec fn crew_weight(crew: Crew) -> Int { crew.sum(weight => weight.units) }
+
+// Every minute with somebody on duty is worth the same, and its crew divides it by their weights.
+// A minute with nobody on duty is worth nothing.
+pub fn floor_points(stretches: [Stretch], staff_size: Size) -> List<Nat> {
+  require every stretch in stretches { stretch.crew.size == staff_size }
+
+  claim result.size == staff_size
+  claim if minute_worth(stretches) returns worth {
+    every person, points in result {
+      points.value() == stretches.sum(stretch => earned(stretch, person, worth.value()))
+    }
+  }
+
+  claim every person, points in result {
+    (points.value() > 0) == any stretch in stretches { stretch.crew[person] > 0 }
+  }
+
+  worth = minute_worth(stretches)
+  var points = List.filled(staff_size, Nat.zero())
+  for at, stretch in stretches {
+    invariant points.size == staff_size
+    invariant every person in 0..staff_size {
+      points[person].value() == stretches[..at].sum(done => earned(done, person, worth.value()))
+    }
+
+    invariant every person in 0..staff_size {
+      (points[person].value() > 0) == any done in stretches[..at] { done.crew[person] > 0 }
+    }
+
+    weight = total_weight(stretch.crew)
+    if weight.is_zero() { continue }
+    rate = worth.div_rem(weight) else panic("the weight isn't 0")
+    award(edit points, stretch, rate.quotient)
+  }
+
+  points
+}
+
+spec fn earned(stretch: Stretch, person: Int, minute_worth: Int) -> Int {
+  weight = crew_weight(stretch.crew)
+  if weight <= 0 or not 0 <= person < stretch.crew.size { return 0 }
+  minute_worth / weight * (stretch.during.to - stretch.during.from) * stretch.crew[person].units
+}
+
+// Returns a number of points that each crew can divide among themselves with nothing left over.
+fn minute_worth(stretches: [Stretch]) -> Nat {
+  claim result.value() > 0
+  claim every stretch in stretches { divides_evenly(stretch.crew, result.value()) }
+
+  var worth = nat(1)
+  for at, stretch in stretches {
+    invariant worth.value() > 0
+    invariant every done in stretches[..at] { divides_evenly(done.crew, worth.value()) }
+
+    weight = total_weight(stretch.crew)
+    if worth.div_rem(weight) is some(division) and not division.remainder.is_zero() {
+      worth = worth.mul(weight)
+    }
+  }
+
+  worth
+}
+
+spec fn divides_evenly(crew: Crew, points: Int) -> Bool {
+  crew_weight(crew) == 0 or points % crew_weight(crew) == 0
+}
+
+fn total_weight(crew: Crew) -> Nat {
+  claim result.value() == crew_weight(crew)
+
+  var total = Nat.zero()
+  for weight in crew {
+    if weight > 0 { total = total.add(nat(weight.units)) }
+  }
+
+  total
+}
+
+// Gives each of the crew `rate` points a minute for each hundredth of their weight.
+fn award(edit points: [Nat], stretch: Stretch, rate: Nat) {
+  require points.size == stretch.crew.size
+
+  claim every person, weight in stretch.crew {
+    points[person].value()
+      == (old points)[person].value() + rate.value() * stretch.during.minutes() * weight.units
+  }
+
+  stretch_rate = rate.mul(nat(stretch.during.minutes()))
+  for person, weight in stretch.crew {
+    if weight > 0 {
+      points[person] = points[person].add(stretch_rate.mul(nat(weight.units)))
+    }
+  }
+}
