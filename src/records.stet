@@ -87,3 +87,8 @@ pub fn Person.weight_at(self, work: Work, minute: Minute) -> Weight {
 pub fn Person.is_assigned(self, section: Str, minute: Minute) -> Bool {
   @assignments.any(each => each.during.has(minute) and each.section == section)
 }
+
+// The person counted toward the work for at least a minute of the span.
+pub spec fn Person.took_part(self, work: Work, span: Span) -> Bool {
+  any minute in span.from..span.to { @weight_at(work, minute) > 0 }
+}

@@ -30,7 +30,28 @@ pub fn cut(staff: [Person], work: Work, span: Span) -> List<Stretch> {
     }
   }
 
-  join_equal(span, crews_by_minute(staff, work, span))
+  // Somebody counts in a stretch just if they were on duty at some time in the span.
+  claim every i, person in staff {
+    result.any(stretch => stretch.crew[i] > 0) == person.took_part(work, span)
+  }
+
+  crews = crews_by_minute(staff, work, span)
+  stretches = join_equal(span, crews)
+  prove every i, person in staff {
+    every stretch in stretches {
+      stretch.crew[i] == person.weight_at(work, stretch.during.from)
+    }
+  }
+
+  prove every i, person in staff {
+    every minute in span.from..span.to {
+      any stretch in stretches {
+        stretch.during.has(minute) and stretch.crew[i] == person.weight_at(work, minute)
+      }
+    }
+  }
+
+  stretches
 }
 
 fn crews_by_minute(staff: [Person], work: Work, span: Span) -> List<Crew> {
@@ -59,6 +80,9 @@ fn join_equal(span: Span, crews: [Crew]) -> List<Stretch> {
   }
 
   claim every stretch in result { is_run(stretch, span, crews) }
+  claim every minute in span.from..span.to {
+    any stretch in result { stretch.during.has(minute) }
+  }
 
   var stretches = List<Stretch>(), from = span.from
   for minute in span.from..span.to {
@@ -68,6 +92,10 @@ fn join_equal(span: Span, crews: [Crew]) -> List<Stretch> {
     }
 
     invariant every stretch in stretches { is_run(stretch, span, crews) }
+    invariant every earlier in span.from..from {
+      any stretch in stretches { stretch.during.has(earlier) }
+    }
+
     invariant if stretches.last() is some(last) {
       stretches[0].during.from == span.from
         and last.during.to == from
