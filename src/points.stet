@@ -43,10 +43,45 @@ pub fn floor_points(stretches: [Stretch], staff_size: Size) -> List<Nat> {
   points
 }
 
+// Preparation earns by weight and time alone. It's all for the same tables, so a minute of it isn't
+// worth more for being spent alone.
+pub fn prep_points(stretches: [Stretch], staff_size: Size) -> List<Nat> {
+  require every stretch in stretches { stretch.crew.size == staff_size }
+
+  claim result.size == staff_size
+  claim every person, points in result {
+    points.value() == stretches.sum(stretch => weighted_minutes(stretch, person))
+  }
+
+  claim every person, points in result {
+    (points.value() > 0) == any stretch in stretches { stretch.crew[person] > 0 }
+  }
+
+  var points = List.filled(staff_size, Nat.zero())
+  for at, stretch in stretches {
+    invariant points.size == staff_size
+    invariant every person in 0..staff_size {
+      points[person].value() == stretches[..at].sum(done => weighted_minutes(done, person))
+    }
+
+    invariant every person in 0..staff_size {
+      (points[person].value() > 0) == any done in stretches[..at] { done.crew[person] > 0 }
+    }
+
+    award(edit points, stretch, nat(1))
+  }
+
+  points
+}
+
+spec fn weighted_minutes(stretch: Stretch, person: Int) -> Int {
+  if not 0 <= person < stretch.crew.size { return 0 }
+  (stretch.during.to - stretch.during.from) * stretch.crew[person].units
+}
+
 spec fn earned(stretch: Stretch, person: Int, minute_worth: Int) -> Int {
   weight = crew_weight(stretch.crew)
-  if weight <= 0 or not 0 <= person < stretch.crew.size { return 0 }
-  minute_worth / weight * (stretch.during.to - stretch.during.from) * stretch.crew[person].units
+  if weight > 0 { minute_worth / weight * weighted_minutes(stretch, person) } else { 0 }
 }
 
 // Returns a number of points that each crew can divide among themselves with nothing left over.

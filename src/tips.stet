@@ -1,6 +1,7 @@
 // Shares each table's tip among the staff. This is where a user of the library starts.
+import big { Nat }
 import ./points
-import ./records { Amount, Day, Minute, Person, Soles, Table }
+import ./records { Amount, Day, Percent, Person, Soles, Span, Table }
 import ./rounding { apportion }
 import ./stretches { Stretch, cut }
 
@@ -8,52 +9,101 @@ import ./stretches { Stretch, cut }
 pub data Share {
   minutes: Size,  // on duty for the table while it was seated
   floor: Amount,
+  prep: Amount,
 }
 
-// The table's tip has nobody to go to.
+// The floor's part of a table's tip has nobody to go to.
 pub data NobodyOnDuty { meal: Table }
 
 // Returns a list for each of the day's tables, which has a share for each of its staff.
 pub fn share_tips(day: Day) -> List<List<Share>> fails NobodyOnDuty {
+  claim fails == any meal in day.tables { is_unclaimed(day, meal) }
   claim if succeeds {
     result.size == day.tables.size
       and every i, shares in result { is_sound(shares, day, day.tables[i]) }
   }
 
+  preparation = preparation_points(day)
   var all = List<List<Share>>()
   for at, meal in day.tables {
     invariant all.size == at and every i, shares in all { is_sound(shares, day, day.tables[i]) }
+    invariant every done in day.tables[..at] { not is_unclaimed(day, done) }
 
-    all.push(share_tip(day, meal) else fail NobodyOnDuty { meal })
+    all.push(share_tip(day, meal, preparation) else fail NobodyOnDuty { meal })
   }
 
   all
 }
 
-// The shares add up to the tip, and the floor's go only to those who were on duty.
+// The shares add up to the tip, the cooks have their portion, and each share goes to somebody who
+// did that work.
 pub spec fn is_sound(shares: [Share], day: Day, meal: Table) -> Bool {
   shares.size == day.staff.size
-    and shares.sum(share => share.floor.units) == meal.tip.units
-    and every i, share in shares {
+    and shares.sum(share => share.floor.units + share.prep.units) == meal.tip.units
+    and shares.sum(share => share.prep.units) == owed_to_cooks(day, meal)
+    and (every i, share in shares {
       if share.floor > 0 { served(day.staff[i], meal) }
-    }
+    })
+    and (every i, share in shares {
+      if share.prep > 0 { prepared(day.staff[i], day) }
+    })
 }
 
 pub spec fn served(person: Person, meal: Table) -> Bool {
   person.took_part(:floor(meal.section), meal.seated)
 }
 
-fn share_tip(day: Day, meal: Table) -> List<Share>? {
+pub spec fn prepared(person: Person, day: Day) -> Bool {
+  day.opening > 0 and person.took_part(:prep, Span { from: 0, to: day.opening })
+}
+
+// In céntimos, to the nearest.
+pub spec fn owed_to_cooks(day: Day, meal: Table) -> Int {
+  if every person in day.staff { not prepared(person, day) } { return 0 }
+  (meal.tip.units * day.prep_percent.units + 5_000) / 10_000
+}
+
+pub spec fn is_unclaimed(day: Day, meal: Table) -> Bool {
+  meal.tip.units > owed_to_cooks(day, meal)
+    and every person in day.staff { not served(person, meal) }
+}
+
+spec fn marks_who_prepared(preparation: [Nat], day: Day) -> Bool {
+  preparation.size == day.staff.size
+    and every i, earned in preparation { (earned.value() > 0) == prepared(day.staff[i], day) }
+}
+
+fn preparation_points(day: Day) -> List<Nat> {
+  claim marks_who_prepared(result, day)
+
+  if day.opening == 0 { return List.filled(day.staff.size, Nat.zero()) }
+  points.prep_points(cut(day.staff, :prep, Span { from: 0, to: day.opening }), day.staff.size)
+}
+
+fn share_tip(day: Day, meal: Table, preparation: [Nat]) -> List<Share>? {
+  proved require marks_who_prepared(preparation, day)
+
   claim if result is some(shares) { is_sound(shares, day, meal) }
-  claim (result is none)
-    == (meal.tip > 0 and every person in day.staff { not served(person, meal) })
+  claim (result is none) == is_unclaimed(day, meal)
+
+  portion = cooks_portion(meal.tip, day.prep_percent, preparation)
+  prove portion.units == owed_to_cooks(day, meal)
+  prep = apportion(portion.units, preparation) else panic("a portion is set aside only for cooks")
 
   stretches = cut(day.staff, :floor(meal.section), meal.seated)
-  floor = try apportion(meal.tip.units, points.floor_points(stretches, day.staff.size))
+  floor = try apportion((meal.tip - portion).units, points.floor_points(stretches, day.staff.size))
+
   List.filled_by(day.staff.size, person => Share {
     minutes: minutes_on_duty(stretches, person),
     floor: Soles.units(floor[person]),
+    prep: Soles.units(prep[person]),
   })
+}
+
+// If nobody prepared, the whole tip stays on the floor.
+fn cooks_portion(tip: Amount, percent: Percent, preparation: [Nat]) -> Amount {
+  if preparation.all(earned => earned.is_zero()) { return 0 }
+  tip.mul_div(percent.units, 100_00, :half_up) else panic("a portion is at most the tip")
 }
 
 fn minutes_on_duty(stretches: [Stretch], person: Size) -> Size {
