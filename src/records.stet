@@ -37,6 +37,10 @@ pub data Person {
 } where not has_overlap(shifts)
 
 pub fn has_overlap(shifts: [Shift]) -> Bool {
+  claim result == any j in 0..shifts.size {
+    any i in 0..j { shifts[i].during.overlaps(shifts[j].during) }
+  }
+
   for later, shift in shifts {
     if shifts[..later].any(earlier => earlier.during.overlaps(shift.during)) { return true }
   }

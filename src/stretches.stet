@@ -129,3 +129,26 @@ spec fn is_run(stretch: Stretch, span: Span, crews: [Crew]) -> Bool {
       stretch.crew == crews[minute - span.from]
     }
 }
+
+// The two lists have the same people on duty at every minute, however that was written down.
+pub spec fn has_same_duty(staff: [Person], other: [Person]) -> Bool {
+  staff.size == other.size and every i in 0..staff.size {
+    every work: Work {
+      every minute: Minute {
+        staff[i].weight_at(work, minute) == other[i].weight_at(work, minute)
+      }
+    }
+  }
+}
+
+pub proof fn same_duty_same_cuts(staff: [Person], other: [Person], work: Work, span: Span) {
+  require has_same_duty(staff, other)
+
+  claim cut(staff, work, span) == cut(other, work, span)
+
+  prove every offset in 0..span.minutes() {
+    crews_by_minute(staff, work, span)[offset] == crews_by_minute(other, work, span)[offset]
+  }
+
+  prove crews_by_minute(staff, work, span) == crews_by_minute(other, work, span)
+}

@@ -1,9 +1,11 @@
 // Shares each table's tip among the staff. This is where a user of the library starts.
+part splitting
+
 import big { Nat }
 import ./points
-import ./records { Amount, Day, Percent, Person, Soles, Span, Table }
+import ./records { Amount, Day, Minute, Percent, Person, Shift, Soles, Span, Table, Work }
 import ./rounding { apportion }
-import ./stretches { Stretch, cut }
+import ./stretches { Stretch, cut, has_same_duty, same_duty_same_cuts }
 
 // What one person gets from one table.
 pub data Share {
@@ -23,10 +25,15 @@ pub fn share_tips(day: Day) -> List<List<Share>> fails NobodyOnDuty {
       and every i, shares in result { is_sound(shares, day, day.tables[i]) }
   }
 
+  claim if succeeds {
+    every i, shares in result { is_shared_as(day, day.tables[i], shares) }
+  }
+
   preparation = preparation_points(day)
   var all = List<List<Share>>()
   for at, meal in day.tables {
     invariant all.size == at and every i, shares in all { is_sound(shares, day, day.tables[i]) }
+    invariant every i, shares in all { is_shared_as(day, day.tables[i], shares) }
     invariant every done in day.tables[..at] { not is_unclaimed(day, done) }
 
     all.push(share_tip(day, meal, preparation) else fail NobodyOnDuty { meal })
@@ -66,6 +73,10 @@ pub spec fn owed_to_cooks(day: Day, meal: Table) -> Int {
 pub spec fn is_unclaimed(day: Day, meal: Table) -> Bool {
   meal.tip.units > owed_to_cooks(day, meal)
     and every person in day.staff { not served(person, meal) }
+}
+
+spec fn is_shared_as(day: Day, meal: Table, shares: [Share]) -> Bool {
+  share_tip(day, meal, preparation_points(day)) is some(found) and found == shares
 }
 
 spec fn marks_who_prepared(preparation: [Nat], day: Day) -> Bool {

@@ -75,3 +75,15 @@ test "the cooks don't get the floor's part of a table that nobody served" {
   expect share_tips(day) fails NobodyOnDuty { .. }
   expect prep_shares(Day { ..day, prep_percent: 100 }) == [10]
 }
+
+test "splitting a shift at any minute changes no share" {
+  ana = worker("Ana", cook, 700, 860)
+  others = [worker("Beto", waiter, 790, 999), worker("Rosa", cook, 480, 831)]
+  minute = each(701..860)
+  shifts = [
+    Shift { role: cook, during: span(minute, 860) },
+    Shift { role: cook, during: span(700, minute) },
+  ]
+  expect share_tips(lunch([Person { ..ana, shifts }] + others, 10.01))
+    == share_tips(lunch([ana] + others, 10.01))
+}
