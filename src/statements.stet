@@ -1,0 +1,89 @@
+// Gives each person a statement of what they get, table by table.
+import ./records { Amount, Day, Person, Soles, Table }
+import ./tips { Share, prepared, served, share_tips }
+
+pub data Line { meal: Table, share: Share }
+
+// The lines are in the order of the day's tables.
+pub data Statement { person: Text, lines: List<Line>, total: Amount }
+
+// The day's tips add up to more than an Amount can hold.
+pub data TooMuchInTips {}
+
+// Returns a statement for each of the staff, even for those who get nothing.
+pub fn statements(day: Day) -> List<Statement> {
+  claim if succeeds {
+    result.size == day.staff.size
+      and result.sum(statement => statement.total.units) == day.tables.sum(meal => meal.tip.units)
+  }
+
+  claim if succeeds {
+    every i, statement in result { is_statement_of(statement, day.staff[i], day) }
+  }
+
+  // Nobody gets a floor share from a table that was seated after they left.
+  claim if succeeds {
+    every i, statement in result {
+      every line in statement.lines {
+        if day.staff[i].shifts.all(shift => shift.during.to <= line.meal.seated.from) {
+          line.share.floor == 0
+        }
+      }
+    }
+  }
+
+  // Nobody gets more than all the tips, so no person's total can overflow if this one doesn't.
+  if total_tips(day) is none { fail TooMuchInTips {} }
+
+  shares = share_tips(day)
+  all = List.filled_by(day.staff.size, person => statement_for(day, shares, person))
+  proof sum_by_rows_or_columns(
+    shares,
+    range_list(0, day.staff.size),
+    (row, person) => amount_at(row, person),
+    row => row.sum(share => share.floor.units + share.prep.units),
+    person => shares.sum(row => amount_at(row, person)),
+  )
+  all
+}
+
+pub spec fn is_statement_of(statement: Statement, person: Person, day: Day) -> Bool {
+  statement.person == person.name
+    and statement.total.units
+      == statement.lines.sum(line => line.share.floor.units + line.share.prep.units)
+    and every line in statement.lines {
+      day.tables.has(line.meal)
+        and (line.share.floor == 0 or served(person, line.meal))
+        and (line.share.prep == 0 or prepared(person, day))
+    }
+}
+
+spec fn amount_at(shares: [Share], person: Int) -> Int {
+  if shares.get(person) is some(share) { share.floor.units + share.prep.units } else { 0 }
+}
+
+fn total_tips(day: Day) -> Soles? {
+  var total: Soles = 0
+  for meal in day.tables { total = try total.checked_add(meal.tip) }
+  total
+}
+
+// A table is listed if the person was on duty for it, even if that earned nothing, or if it paid
+// them for preparation.
+fn statement_for(day: Day, shares: [List<Share>], person: Size) -> Statement {
+  proved require person < day.staff.size and shares.size == day.tables.size
+  proved require every i, row in shares { tips.is_sound(row, day, day.tables[i]) }
+
+  claim is_statement_of(result, day.staff[person], day)
+  claim result.total.units == shares.sum(row => amount_at(row, person))
+
+  var lines = List<Line>(), total: Amount = 0
+  for at, meal in day.tables {
+    share = shares[at][person]
+    if share == Share { minutes: 0, floor: 0, prep: 0 } { continue }
+    lines.push(Line { meal, share })
+    total += share.floor + share.prep
+  }
+
+  Statement { person: day.staff[person].name, lines, total }
+}
