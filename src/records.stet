@@ -8,7 +8,8 @@ pub type Weight = Hundredths where it >= 0
 pub type Percent = Hundredths where 0 <= it <= 100
 
 // Minutes since the midnight that began the day. Service may run on through the following day.
-pub type Minute = Int where 0 <= it <= 48 * 60
+pub const end_of_day = 48 * 60
+pub type Minute = Int where 0 <= it <= end_of_day
 
 // A stretch of time that includes `from` and not `to`, so adjoining spans share no minute.
 pub data Span { from: Minute, to: Minute } where from < to
