@@ -3,6 +3,7 @@ import cli
 import io
 import json
 import system
+import unicode
 import ./clock { span_text }
 import ./day_file { Mistake, read_day }
 import ./report
@@ -12,11 +13,20 @@ import ./tips { NobodyOnDuty }
 // Shares a day's tips by time on duty, and prints each person's statement.
 data Options {
   file: cli.File?,  // the day's records, as JSON (standard input if it's left out)
+  person: Text?,    // print only this person's statement
 }
 
-Options is cli.Cli { file as "FILE" }
+Options is cli.Cli { file as "FILE", person as "--person NAME" }
 
-fn output_for(input: [u8]) -> Text { report.day_text(statements.statements(read_day(input))) }
+data NotOnStaff { name: Text }
+
+fn output_for(input: [u8], person: Text? = none) -> Text {
+  all = statements.statements(read_day(input))
+  name = person else return report.day_text(all)
+  own = all.first_where(each => unicode.name_key(each.person) == unicode.name_key(name))
+    else fail NotOnStaff { name }
+  report.statement_text(own)
+}
 
 fn report_error(exit_code: u8, message: Str) -> u8 {
   io.report(exit_code, "tips: {system.unquoted_line(message)}")
@@ -28,13 +38,14 @@ fn main() -> u8 {
     return report_error(2, "{e}")
   }
 
-  output = output_for(input) catch e {
+  output = output_for(input, options.person) catch e {
     return report_error(1, match e {
       json.Error(error) => "{error}"
       Mistake(mistake) => "{mistake}"
       NobodyOnDuty { meal } =>
         "table {meal.name}: nobody was on duty for it at {span_text(meal.seated)}"
       TooMuchInTips(_) => "the tips add up to more than can be counted"
+      NotOnStaff { name } => "{name} isn't in the staff list"
     })
   }
 

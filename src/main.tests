@@ -19,6 +19,14 @@ test "prints everybody's statement, from a file or standard input" with scenario
   })
 }
 
+test "--person prints one statement, however the name is capitalized" with scenarios {
+  with_tool(() => {
+    ines = sunday_statements.split_text("\n\n").get(2) else panic("Inés is third")
+    expect run_command("sunday.json --person INÉS") == CommandResult { stdout: "{ines}\n" }
+    expect run_command("sunday.json --person Zoe") == refused("Zoe isn't in the staff list")
+  })
+}
+
 test "a day that can't be shared prints why, and no statement" with scenarios {
   with_tool(() => {
     expect run_command(
