@@ -7,8 +7,10 @@ pub type Hundredths = Decimal(2)
 pub type Weight = Hundredths where it >= 0
 pub type Percent = Hundredths where 0 <= it <= 100
 
-// Minutes since the midnight that began the day. Service may run on through the following day.
+// Service may run on past midnight, through the following day.
 pub const end_of_day = 48 * 60
+
+// Minutes since the midnight that began the day.
 pub type Minute = Int where 0 <= it <= end_of_day
 
 // A stretch of time that includes `from` and not `to`, so adjoining spans share no minute.
@@ -69,14 +71,11 @@ pub fn Person.role_at(self, minute: Minute) -> Role? {
 
 // How much the person counts toward some work during one minute. It's 0 if they're off duty.
 pub fn Person.weight_at(self, work: Work, minute: Minute) -> Weight {
-  // Nobody counts outside their shifts, on a break, or in a section that they aren't serving.
-  claim if result > 0 {
-    not @breaks.any(pause => pause.from <= minute < pause.to) and any shift in @shifts {
-      shift.during.from <= minute < shift.during.to and match work {
-        :floor(section) =>
-          result == shift.role.weight and (shift.role.all_sections or @is_assigned(section, minute))
-        :prep => result == shift.role.prep_weight
-      }
+  // Nobody counts outside their shifts, and nobody who is at work is overlooked.
+  claim result == 0 or any shift in @shifts { shift.during.from <= minute < shift.during.to }
+  claim every shift in @shifts {
+    if shift.during.from <= minute < shift.during.to {
+      result == @weight_due(shift.role, work, minute)
     }
   }
 
@@ -89,8 +88,19 @@ pub fn Person.weight_at(self, work: Work, minute: Minute) -> Weight {
   }
 }
 
-pub fn Person.is_assigned(self, section: Str, minute: Minute) -> Bool {
+fn Person.is_assigned(self, section: Str, minute: Minute) -> Bool {
   @assignments.any(each => each.during.has(minute) and each.section == section)
+}
+
+// What a minute in this role should count for: nothing on a break, or in somebody else's section.
+pub spec fn Person.weight_due(self, role: Role, work: Work, minute: Minute) -> Weight {
+  if any pause in @breaks { pause.from <= minute < pause.to } { return 0 }
+  :floor(section) = work else return role.prep_weight
+  has_section = any assigned in @assignments {
+    assigned.section == section and assigned.during.from <= minute < assigned.during.to
+  }
+
+  if role.all_sections or has_section { role.weight } else { 0 }
 }
 
 // The person counted toward the work for at least a minute of the span.

@@ -12,9 +12,11 @@ pub data TooMuchInTips {}
 
 // Returns a statement for each of the staff, even for those who get nothing.
 pub fn statements(day: Day) -> List<Statement> {
+  spec all_tips = day.tables.sum(meal => meal.tip.units)
+  claim fails
+    == (all_tips > Int.max_value() or any meal in day.tables { tips.is_unclaimed(day, meal) })
   claim if succeeds {
-    result.size == day.staff.size
-      and result.sum(statement => statement.total.units) == day.tables.sum(meal => meal.tip.units)
+    result.size == day.staff.size and result.sum(statement => statement.total.units) == all_tips
   }
 
   claim if succeeds {
@@ -63,6 +65,8 @@ spec fn amount_at(shares: [Share], person: Int) -> Int {
 }
 
 fn total_tips(day: Day) -> Soles? {
+  claim (result is none) == (day.tables.sum(meal => meal.tip.units) > Int.max_value())
+
   var total: Soles = 0
   for meal in day.tables { total = try total.checked_add(meal.tip) }
   total
