@@ -59,13 +59,8 @@ pub fn prep_points(stretches: [Stretch], staff_size: Size) -> List<Nat> {
 
   var points = List.filled(staff_size, Nat.zero())
   for at, stretch in stretches {
-    invariant points.size == staff_size
     invariant every person in 0..staff_size {
       points[person].value() == stretches[..at].sum(done => weighted_minutes(done, person))
-    }
-
-    invariant every person in 0..staff_size {
-      (points[person].value() > 0) == any done in stretches[..at] { done.crew[person] > 0 }
     }
 
     award(edit points, stretch, nat(1))

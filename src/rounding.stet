@@ -40,13 +40,6 @@ pub fn apportion(coins: Int, points: [Nat]) -> List<Int>? {
 
   var shares = List<Int>(), losses = List<Nat>()
   for at, each in points {
-    invariant shares.size == at and losses.size == at
-    invariant every i in 0..at {
-      shares[i] >= 0
-        and losses[i].value() < all_points
-        and shares[i] * all_points + losses[i].value() == coins * points[i].value()
-    }
-
     invariant shares.sum() * all_points + losses.sum(loss => loss.value())
       == coins * points[..at].sum(earlier => earlier.value())
 

@@ -24,6 +24,7 @@ pub proof fn splitting_changes_no_share(day: Day, split: Day, who: Size, at: Siz
   // `share_tips` fails just if a table is unclaimed, so it refuses both days or neither.
   claim every meal in day.tables { is_unclaimed(split, meal) == is_unclaimed(day, meal) }
 
+  // The two halves cover the same minutes as the whole, so the duty is the same.
   prove every time: Minute {
     day.staff[who].role_at(time) == split.staff[who].role_at(time)
   } by {
@@ -65,9 +66,11 @@ proof fn same_duty_same_table(day: Day, other: Day, meal: Table) {
   claim share_tip(day, meal, preparation_points(day))
     == share_tip(other, meal, preparation_points(other))
 
+  // The records reach a share only through two cuts. This one is the preparation's.
   if day.opening > 0 {
     same_duty_same_cuts(day.staff, other.staff, :prep, Span { from: 0, to: day.opening })
   }
 
+  // This one is the meal's.
   same_duty_same_cuts(day.staff, other.staff, :floor(meal.section), meal.seated)
 }

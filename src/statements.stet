@@ -39,6 +39,8 @@ pub fn statements(day: Day) -> List<Statement> {
 
   shares = share_tips(day)
   all = List.filled_by(day.staff.size, person => statement_for(day, shares, person))
+
+  // Adding the shares up by person gives the same as adding them up by table.
   proof sum_by_rows_or_columns(
     shares,
     range_list(0, day.staff.size),
@@ -46,6 +48,14 @@ pub fn statements(day: Day) -> List<Statement> {
     row => row.sum(share => share.floor.units + share.prep.units),
     person => shares.sum(row => amount_at(row, person)),
   )
+
+  // By table, they're the tips.
+  prove shares.sum(row => row.sum(share => share.floor.units + share.prep.units)) == all_tips
+
+  // By person, they're the statements' totals.
+  prove all.sum(statement => statement.total.units)
+    == range_list(0, day.staff.size).sum(person => shares.sum(row => amount_at(row, person)))
+
   all
 }
 

@@ -43,14 +43,6 @@ pub fn cut(staff: [Person], work: Work, span: Span) -> List<Stretch> {
     }
   }
 
-  prove every i, person in staff {
-    every minute in span.from..span.to {
-      any stretch in stretches {
-        stretch.during.has(minute) and stretch.crew[i] == person.weight_at(work, minute)
-      }
-    }
-  }
-
   stretches
 }
 
@@ -86,12 +78,6 @@ fn join_equal(span: Span, crews: [Crew]) -> List<Stretch> {
 
   var stretches = List<Stretch>(), from = span.from
   for minute in span.from..span.to {
-    invariant span.from <= from <= minute and (minute < span.to or from == span.to)
-    invariant every earlier in from..minute {
-      crews[earlier - span.from] == crews[minute - span.from]
-    }
-
-    invariant every stretch in stretches { is_run(stretch, span, crews) }
     invariant every earlier in span.from..from {
       any stretch in stretches { stretch.during.has(earlier) }
     }
@@ -102,11 +88,6 @@ fn join_equal(span: Span, crews: [Crew]) -> List<Stretch> {
         and (minute == span.to or last.crew != crews[minute - span.from])
     } else {
       from == span.from
-    }
-
-    invariant every i in 1..stretches.size {
-      stretches[i - 1].during.to == stretches[i].during.from
-        and stretches[i - 1].crew != stretches[i].crew
     }
 
     crew = crews[minute - span.from]
@@ -149,6 +130,4 @@ pub proof fn same_duty_same_cuts(staff: [Person], other: [Person], work: Work, s
   prove every offset in 0..span.minutes() {
     crews_by_minute(staff, work, span)[offset] == crews_by_minute(other, work, span)[offset]
   }
-
-  prove crews_by_minute(staff, work, span) == crews_by_minute(other, work, span)
 }

@@ -33,8 +33,6 @@ pub fn share_tips(day: Day) -> List<List<Share>> fails NobodyOnDuty {
   var all = List<List<Share>>()
   for at, meal in day.tables {
     invariant all.size == at and every i, shares in all { is_sound(shares, day, day.tables[i]) }
-    invariant every i, shares in all { is_shared_as(day, day.tables[i], shares) }
-    invariant every done in day.tables[..at] { not is_unclaimed(day, done) }
 
     all.push(share_tip(day, meal, preparation) else fail NobodyOnDuty { meal })
   }
