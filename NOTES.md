@@ -19,3 +19,16 @@
 4. Only those who prepared before opening share the cooks' portion.
 5. Nobody's share is negative, and rounding moves a floor share or a preparation share by less than
    a céntimo.
+
+## Other rules
+- A table that's opened and closed in the same minute counts as seated for that minute.
+- A table's name may appear many times, even at the same time, as with split bills.
+- One person's assignments may overlap, and so may their breaks. Somebody who is assigned to two
+  sections has their full weight in both.
+- A break or an assignment may run past a shift, but the file is refused if one misses all of that
+  person's shifts.
+- The file is refused if it has an unknown field, role or section, a blank name, or two staff whose
+  names differ only in case or in spaces at the ends. `--person` ignores those differences too.
+- A statement lists the tables that the person was on duty for, even with no tip, and those that paid
+  them for preparation. Somebody with neither gets an empty statement.
+- The cooks' portion rounds up from half a céntimo.
