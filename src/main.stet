@@ -32,8 +32,18 @@ fn report_error(exit_code: u8, message: Str) -> u8 {
   io.report(exit_code, "tips: {system.unquoted_line(message)}")
 }
 
+// Returns the exit code. The buffered ways to print would choose their own if the output was lost.
+fn print(output: Str) -> u8 {
+  io.write_stdout(output) catch e { return report_error(3, "the output is incomplete: {e}") }
+  0
+}
+
 fn main() -> u8 {
-  options = cli.read<Options>("tips") catch e { return cli.report(e) }
+  options = cli.read<Options>("tips", prints_help: false) catch e {
+    if e.reason is :help { return print(e.help.map(line => "{line}\n").join("")) }
+    return cli.report(e)
+  }
+
   input = io.reader_or_stdin(options.file?.path()).read_all() catch e {
     return report_error(2, "{e}")
   }
@@ -49,9 +59,5 @@ fn main() -> u8 {
     })
   }
 
-  io.with_stdout(add => add(output)) catch e {
-    return report_error(3, "the output is incomplete: {e}")
-  }
-
-  0
+  print(output)
 }

@@ -49,6 +49,31 @@ test "a file that can't be read ends with 2" with scenarios {
   })
 }
 
+test "a wrong command line ends with 2, and prints no statement" with scenarios {
+  (arguments, message) = each(
+    ("sunday.json --persn Ana", "unknown option --persn. Did you mean --person?"),
+    ("sunday.json --person", "--person needs a value after it: NAME"),
+    ("sunday.json Ana", "too many arguments for [FILE]: expected at most 1"),
+  )
+  with_tool(() => {
+    expect run_command(arguments)
+      == CommandResult { exit_code: 2, stderr: "tips: {message} (see --help)\n" }
+  })
+}
+
+test "--help prints the usage" with scenarios {
+  usage = """
+    usage: tips [options] [FILE]
+    Shares a day's tips by time on duty, and prints each person's statement.
+      FILE           the day's records, as JSON (standard input if it's left out)
+      --person NAME  print only this person's statement
+      -h, --help
+    """
+  with_tool(() => {
+    expect run_command("--help") == CommandResult { stdout: "{usage}\n" }
+  })
+}
+
 test "a name can't put control characters on the terminal" {
   expect not output_for(sunday.replace("Rosa", `\u001b[2J`).replace("hall", `\u001b[2J`)).has(27)
 }
