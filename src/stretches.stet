@@ -111,6 +111,57 @@ spec fn is_run(stretch: Stretch, span: Span, crews: [Crew]) -> Bool {
     }
 }
 
+pub spec fn follow_on(stretches: [Stretch], span: Span) -> Bool {
+  stretches.size > 0
+    and stretches[0].during.from == span.from
+    and stretches[stretches.size - 1].during.to == span.to
+    and every i in 1..stretches.size { stretches[i - 1].during.to == stretches[i].during.from }
+}
+
+// What doesn't change during a stretch adds up to the same by stretches as it does by minutes.
+pub proof fn sum_by_stretches(
+  stretches: [Stretch],
+  span: Span,
+  per_minute: fn(Int) -> Int,
+  per_stretch: fn(Stretch) -> Int,
+) {
+  require follow_on(stretches, span)
+  require every stretch in stretches {
+    every minute in stretch.during.from..stretch.during.to {
+      per_minute(minute) == per_minute(stretch.during.from)
+    }
+  }
+
+  require every stretch in stretches {
+    per_stretch(stretch)
+      == (stretch.during.to - stretch.during.from) * per_minute(stretch.during.from)
+  }
+
+  decreases stretches.size
+
+  claim stretches.sum(per_stretch) == range_list(span.from, span.to).sum(per_minute)
+
+  last = stretches[stretches.size - 1].during
+  if stretches.size > 1 {
+    prove every i in 0..stretches.size { span.from < stretches[i].during.to }
+    earlier = Span { from: span.from, to: last.from }
+    sum_by_stretches(stretches[..stretches.size - 1], earlier, per_minute, per_stretch)
+  }
+
+  add_steady_minutes(span.from, last.from, last.to, per_minute)
+}
+
+proof fn add_steady_minutes(start: Int, from: Int, to: Int, per_minute: fn(Int) -> Int) {
+  require start <= from <= to
+  require every minute in from..to { per_minute(minute) == per_minute(from) }
+  decreases to - from
+
+  claim range_list(start, to).sum(per_minute)
+    == range_list(start, from).sum(per_minute) + (to - from) * per_minute(from)
+
+  if from < to { add_steady_minutes(start, from, to - 1, per_minute) }
+}
+
 // The two lists have the same people on duty at every minute, however that was written down.
 pub spec fn has_same_duty(staff: [Person], other: [Person]) -> Bool {
   staff.size == other.size and every i in 0..staff.size {

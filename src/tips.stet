@@ -2,10 +2,11 @@
 part splitting
 
 import big { Nat }
+import ./earnings { minutes_served, own_weight }
 import ./points
 import ./records { Amount, Day, Minute, Percent, Person, Shift, Soles, Span, Table, Work }
 import ./rounding { apportion }
-import ./stretches { Stretch, cut, has_same_duty, same_duty_same_cuts }
+import ./stretches { Stretch, cut, has_same_duty, same_duty_same_cuts, sum_by_stretches }
 
 // What one person gets from one table.
 pub data Share {
@@ -23,6 +24,10 @@ pub fn share_tips(day: Day) -> List<List<Share>> fails NobodyOnDuty {
   claim if succeeds {
     result.size == day.tables.size
       and every i, shares in result { is_sound(shares, day, day.tables[i]) }
+  }
+
+  claim if succeeds {
+    every i, shares in result { is_earned(shares, day, day.tables[i]) }
   }
 
   claim if succeeds {
@@ -52,6 +57,12 @@ pub spec fn is_sound(shares: [Share], day: Day, meal: Table) -> Bool {
     and (every i, share in shares {
       if share.prep > 0 { prepared(day.staff[i], day) }
     })
+}
+
+// Each person's minutes are those that they were on duty for the table.
+pub spec fn is_earned(shares: [Share], day: Day, meal: Table) -> Bool {
+  shares.size == day.staff.size
+    and every i, share in shares { share.minutes == minutes_served(day.staff[i], meal) }
 }
 
 pub spec fn served(person: Person, meal: Table) -> Bool {
@@ -94,6 +105,7 @@ fn share_tip(day: Day, meal: Table, preparation: [Nat]) -> List<Share>? {
 
   claim if result is some(shares) { is_sound(shares, day, meal) }
   claim (result is none) == is_unclaimed(day, meal)
+  claim if result is some(shares) { is_earned(shares, day, meal) }
 
   portion = cooks_portion(meal.tip, day.prep_percent, preparation)
   prove portion.units == owed_to_cooks(day, meal)
@@ -101,6 +113,17 @@ fn share_tip(day: Day, meal: Table, preparation: [Nat]) -> List<Share>? {
 
   stretches = cut(day.staff, :floor(meal.section), meal.seated)
   floor = try apportion((meal.tip - portion).units, points.floor_points(stretches, day.staff.size))
+
+  prove every i, person in day.staff {
+    stretches.sum(stretch => minutes_in_crew(stretch, i)) == minutes_served(person, meal)
+  } by {
+    sum_by_stretches(
+      stretches,
+      meal.seated,
+      minute => if own_weight(person, :floor(meal.section), minute) > 0 { 1 } else { 0 },
+      stretch => minutes_in_crew(stretch, i),
+    )
+  }
 
   List.filled_by(day.staff.size, person => Share {
     minutes: minutes_on_duty(stretches, person),
@@ -116,5 +139,12 @@ fn cooks_portion(tip: Amount, percent: Percent, preparation: [Nat]) -> Amount {
 }
 
 fn minutes_on_duty(stretches: [Stretch], person: Size) -> Size {
+  claim result == stretches.sum(stretch => minutes_in_crew(stretch, person))
+
   stretches.sum(stretch => if stretch.crew[person] > 0 { stretch.during.minutes() } else { 0 })
+}
+
+spec fn minutes_in_crew(stretch: Stretch, person: Int) -> Int {
+  is_on_duty = 0 <= person < stretch.crew.size and stretch.crew[person] > 0
+  if is_on_duty { stretch.during.to - stretch.during.from } else { 0 }
 }
