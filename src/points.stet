@@ -69,7 +69,7 @@ pub fn prep_points(stretches: [Stretch], staff_size: Size) -> List<Nat> {
   points
 }
 
-spec fn weighted_minutes(stretch: Stretch, person: Int) -> Int {
+pub spec fn weighted_minutes(stretch: Stretch, person: Int) -> Int {
   if not 0 <= person < stretch.crew.size { return 0 }
   (stretch.during.to - stretch.during.from) * stretch.crew[person].units
 }

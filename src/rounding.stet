@@ -27,10 +27,8 @@ pub fn apportion(coins: Int, points: [Nat]) -> List<Int>? {
   }
 
   // Each share is less than a coin away from the exact one.
-  claim if result is some(shares) and all_points > 0 {
-    every i, share in shares {
-      (share - 1) * all_points < coins * points[i].value() < (share + 1) * all_points
-    }
+  claim if result is some(shares) {
+    every i, share in shares { is_near(share, coins, points[i].value(), all_points) }
   }
 
   whole = total(points)
@@ -68,6 +66,13 @@ pub fn apportion(coins: Int, points: [Nat]) -> List<Int>? {
   }
 
   shares
+}
+
+// The share is less than a coin away from `coins * own / all`, taken as an exact fraction.
+pub spec fn is_near(share: Int, coins: Int, own: Int, all: Int) -> Bool {
+  opaque
+
+  if all == 0 { share == 0 } else { (share - 1) * all < coins * own < (share + 1) * all }
 }
 
 fn total(numbers: [Nat]) -> Nat {

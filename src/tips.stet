@@ -2,10 +2,10 @@
 part splitting
 
 import big { Nat }
-import ./earnings { minutes_served, own_weight }
+import ./earnings { minutes_served, own_weight, prep_earned }
 import ./points
 import ./records { Amount, Day, Minute, Percent, Person, Shift, Soles, Span, Table, Work }
-import ./rounding { apportion }
+import ./rounding { apportion, is_near }
 import ./stretches { Stretch, cut, has_same_duty, same_duty_same_cuts, sum_by_stretches }
 
 // What one person gets from one table.
@@ -59,10 +59,19 @@ pub spec fn is_sound(shares: [Share], day: Day, meal: Table) -> Bool {
     })
 }
 
-// Each person's minutes are those that they were on duty for the table.
+// Each person's minutes are those that they were on duty for the table, and each share is less than
+// a céntimo away from what their time and weight earned.
 pub spec fn is_earned(shares: [Share], day: Day, meal: Table) -> Bool {
   shares.size == day.staff.size
     and every i, share in shares { share.minutes == minutes_served(day.staff[i], meal) }
+    and is_prep_earned(shares, day, meal)
+}
+
+pub spec fn is_prep_earned(shares: [Share], day: Day, meal: Table) -> Bool {
+  all = day.staff.sum(person => prep_earned(person, day))
+  shares.size == day.staff.size and every i, person in day.staff {
+    is_near(shares[i].prep.units, owed_to_cooks(day, meal), prep_earned(person, day), all)
+  }
 }
 
 pub spec fn served(person: Person, meal: Table) -> Bool {
@@ -93,15 +102,33 @@ spec fn marks_who_prepared(preparation: [Nat], day: Day) -> Bool {
     and every i, earned in preparation { (earned.value() > 0) == prepared(day.staff[i], day) }
 }
 
+spec fn measures_preparation(preparation: [Nat], day: Day) -> Bool {
+  preparation.size == day.staff.size
+    and every i, earned in preparation { earned.value() == prep_earned(day.staff[i], day) }
+}
+
 fn preparation_points(day: Day) -> List<Nat> {
-  claim marks_who_prepared(result, day)
+  claim marks_who_prepared(result, day), measures_preparation(result, day)
 
   if day.opening == 0 { return List.filled(day.staff.size, Nat.zero()) }
-  points.prep_points(cut(day.staff, :prep, Span { from: 0, to: day.opening }), day.staff.size)
+  morning = Span { from: 0, to: day.opening }
+  stretches = cut(day.staff, :prep, morning)
+  prove every i, person in day.staff {
+    stretches.sum(stretch => points.weighted_minutes(stretch, i)) == prep_earned(person, day)
+  } by {
+    sum_by_stretches(
+      stretches,
+      morning,
+      minute => own_weight(person, :prep, minute),
+      stretch => points.weighted_minutes(stretch, i),
+    )
+  }
+
+  points.prep_points(stretches, day.staff.size)
 }
 
 fn share_tip(day: Day, meal: Table, preparation: [Nat]) -> List<Share>? {
-  proved require marks_who_prepared(preparation, day)
+  proved require marks_who_prepared(preparation, day), measures_preparation(preparation, day)
 
   claim if result is some(shares) { is_sound(shares, day, meal) }
   claim (result is none) == is_unclaimed(day, meal)
@@ -110,6 +137,7 @@ fn share_tip(day: Day, meal: Table, preparation: [Nat]) -> List<Share>? {
   portion = cooks_portion(meal.tip, day.prep_percent, preparation)
   prove portion.units == owed_to_cooks(day, meal)
   prep = apportion(portion.units, preparation) else panic("a portion is set aside only for cooks")
+  prove preparation.sum(each => each.value()) == day.staff.sum(person => prep_earned(person, day))
 
   stretches = cut(day.staff, :floor(meal.section), meal.seated)
   floor = try apportion((meal.tip - portion).units, points.floor_points(stretches, day.staff.size))
