@@ -21,3 +21,38 @@ pub spec fn minutes_served(person: Person, meal: Table) -> Int {
 pub spec fn prep_earned(person: Person, day: Day) -> Int {
   range_list(0, day.opening).sum(minute => own_weight(person, :prep, minute))
 }
+
+// Each minute of a meal is worth the same number of points. Any number that `splits_evenly` gives
+// the same proportions, and they're exact.
+pub spec data Worth { points: Int }
+
+pub spec fn splits_evenly(worth: Worth, staff: [Person], meal: Table) -> Bool {
+  worth.points > 0 and every minute in meal.seated.from..meal.seated.to {
+    weight_on_duty(staff, meal, minute) == 0
+      or worth.points % weight_on_duty(staff, meal, minute) == 0
+  }
+}
+
+pub spec fn floor_earned(person: Person, staff: [Person], meal: Table, worth: Worth) -> Int {
+  minutes_in(meal.seated).sum(minute => part_of_minute(person, staff, meal, worth, minute))
+}
+
+// Those on duty divide a minute's worth by their weights. With nobody on duty, it earns nothing.
+pub spec fn part_of_minute(
+  person: Person,
+  staff: [Person],
+  meal: Table,
+  worth: Worth,
+  minute: Int,
+) -> Int {
+  all = weight_on_duty(staff, meal, minute)
+  if all > 0 {
+    worth.points / all * own_weight(person, :floor(meal.section), minute)
+  } else {
+    0
+  }
+}
+
+pub spec fn weight_on_duty(staff: [Person], meal: Table, minute: Int) -> Int {
+  staff.sum(person => own_weight(person, :floor(meal.section), minute))
+}

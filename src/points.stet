@@ -1,10 +1,11 @@
 // Works out what each person earned, as whole numbers that are in the exact proportions. Nothing is
 // rounded here, so a meal's cuts can't gain or lose anybody a coin.
 import big { Nat }
+import ./earnings { Worth }
 import ./rounding { nat }
 import ./stretches { Crew, Stretch }
 
-spec fn crew_weight(crew: Crew) -> Int { crew.sum(weight => weight.units) }
+pub spec fn crew_weight(crew: Crew) -> Int { crew.sum(weight => weight.units) }
 
 // Every minute with somebody on duty is worth the same, and its crew divides it by their weights.
 // A minute with nobody on duty is worth nothing.
@@ -12,12 +13,7 @@ pub fn floor_points(stretches: [Stretch], staff_size: Size) -> List<Nat> {
   require every stretch in stretches { stretch.crew.size == staff_size }
 
   claim result.size == staff_size
-  claim if minute_worth(stretches) returns worth {
-    every person, points in result {
-      points.value() == stretches.sum(stretch => earned(stretch, person, worth.value()))
-    }
-  }
-
+  claim any worth: Worth { are_floor_points(result, stretches, worth.points) }
   claim every person, points in result {
     (points.value() > 0) == any stretch in stretches { stretch.crew[person] > 0 }
   }
@@ -40,7 +36,22 @@ pub fn floor_points(stretches: [Stretch], staff_size: Size) -> List<Nat> {
     award(edit points, stretch, rate.quotient)
   }
 
+  proof worth_exists(points, stretches, Worth { points: worth.value() })
   points
+}
+
+pub spec fn are_floor_points(points: [Nat], stretches: [Stretch], worth: Int) -> Bool {
+  worth > 0
+    and (every stretch in stretches { divides_evenly(stretch.crew, worth) })
+    and every person, own in points {
+      own.value() == stretches.sum(stretch => earned(stretch, person, worth))
+    }
+}
+
+proof fn worth_exists(points: [Nat], stretches: [Stretch], found: Worth) {
+  require are_floor_points(points, stretches, found.points)
+
+  claim any worth: Worth { are_floor_points(points, stretches, worth.points) }
 }
 
 // Preparation earns by weight and time alone. It's all for the same tables, so a minute of it isn't
@@ -74,7 +85,7 @@ pub spec fn weighted_minutes(stretch: Stretch, person: Int) -> Int {
   (stretch.during.to - stretch.during.from) * stretch.crew[person].units
 }
 
-spec fn earned(stretch: Stretch, person: Int, minute_worth: Int) -> Int {
+pub spec fn earned(stretch: Stretch, person: Int, minute_worth: Int) -> Int {
   weight = crew_weight(stretch.crew)
   if weight > 0 { minute_worth / weight * weighted_minutes(stretch, person) } else { 0 }
 }

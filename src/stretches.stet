@@ -30,6 +30,8 @@ pub fn cut(staff: [Person], work: Work, span: Span) -> List<Stretch> {
     }
   }
 
+  claim is_cut_of(result, staff, work, span)
+
   // Somebody counts in a stretch just if they were on duty at some time in the span.
   claim every i, person in staff {
     result.any(stretch => stretch.crew[i] > 0) == person.took_part(work, span)
@@ -111,7 +113,20 @@ spec fn is_run(stretch: Stretch, span: Span, crews: [Crew]) -> Bool {
     }
 }
 
-pub spec fn follow_on(stretches: [Stretch], span: Span) -> Bool {
+// The stretches cover the span, and each has the crew that the records give for its minutes.
+pub spec fn is_cut_of(stretches: [Stretch], staff: [Person], work: Work, span: Span) -> Bool {
+  follow_on(stretches, span)
+    and (every minute in span.from..span.to {
+      any stretch in stretches { stretch.during.has(minute) }
+    })
+    and every stretch in stretches {
+      stretch.crew.size == staff.size and every minute in stretch.during.from..stretch.during.to {
+        every i, person in staff { stretch.crew[i] == person.weight_at(work, minute) }
+      }
+    }
+}
+
+spec fn follow_on(stretches: [Stretch], span: Span) -> Bool {
   stretches.size > 0
     and stretches[0].during.from == span.from
     and stretches[stretches.size - 1].during.to == span.to

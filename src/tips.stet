@@ -1,12 +1,12 @@
 // Shares each table's tip among the staff. This is where a user of the library starts.
-part splitting
+part by_minutes, splitting
 
 import big { Nat }
-import ./earnings { minutes_served, own_weight, prep_earned }
+import ./earnings { Worth, floor_earned, minutes_served, own_weight, prep_earned, splits_evenly }
 import ./points
 import ./records { Amount, Day, Minute, Percent, Person, Shift, Soles, Span, Table, Work }
 import ./rounding { apportion, is_near }
-import ./stretches { Stretch, cut, has_same_duty, same_duty_same_cuts, sum_by_stretches }
+import ./stretches { Stretch, cut, has_same_duty, is_cut_of, same_duty_same_cuts, sum_by_stretches }
 
 // What one person gets from one table.
 pub data Share {
@@ -65,6 +65,17 @@ pub spec fn is_earned(shares: [Share], day: Day, meal: Table) -> Bool {
   shares.size == day.staff.size
     and every i, share in shares { share.minutes == minutes_served(day.staff[i], meal) }
     and is_prep_earned(shares, day, meal)
+    and any worth: Worth { is_floor_earned(shares, day, meal, worth) }
+}
+
+pub spec fn is_floor_earned(shares: [Share], day: Day, meal: Table, worth: Worth) -> Bool {
+  coins = meal.tip.units - owed_to_cooks(day, meal)
+  all = day.staff.sum(person => floor_earned(person, day.staff, meal, worth))
+  splits_evenly(worth, day.staff, meal)
+    and shares.size == day.staff.size
+    and every i, person in day.staff {
+      is_near(shares[i].floor.units, coins, floor_earned(person, day.staff, meal, worth), all)
+    }
 }
 
 pub spec fn is_prep_earned(shares: [Share], day: Day, meal: Table) -> Bool {
@@ -140,7 +151,8 @@ fn share_tip(day: Day, meal: Table, preparation: [Nat]) -> List<Share>? {
   prove preparation.sum(each => each.value()) == day.staff.sum(person => prep_earned(person, day))
 
   stretches = cut(day.staff, :floor(meal.section), meal.seated)
-  floor = try apportion((meal.tip - portion).units, points.floor_points(stretches, day.staff.size))
+  service = points.floor_points(stretches, day.staff.size)
+  floor = try apportion((meal.tip - portion).units, service)
 
   prove every i, person in day.staff {
     stretches.sum(stretch => minutes_in_crew(stretch, i)) == minutes_served(person, meal)
@@ -153,11 +165,21 @@ fn share_tip(day: Day, meal: Table, preparation: [Nat]) -> List<Share>? {
     )
   }
 
-  List.filled_by(day.staff.size, person => Share {
+  shares = List.filled_by(day.staff.size, person => Share {
     minutes: minutes_on_duty(stretches, person),
     floor: Soles.units(floor[person]),
     prep: Soles.units(prep[person]),
   })
+
+  prove every worth: Worth {
+    if points.are_floor_points(service, stretches, worth.points) {
+      is_floor_earned(shares, day, meal, worth)
+    }
+  } by {
+    floor_by_minutes(service, stretches, day.staff, meal, worth)
+  }
+
+  shares
 }
 
 // If nobody prepared, the whole tip stays on the floor.
