@@ -42,3 +42,29 @@ proof fn floor_by_minutes(
     )
   }
 }
+
+proof fn duty_by_minutes(stretches: [Stretch], staff: [Person], meal: Table) {
+  require is_cut_of(stretches, staff, :floor(meal.section), meal.seated)
+
+  claim every i, person in staff {
+    minutes_in_crews(stretches, i) == minutes_served(person, meal)
+  } by {
+    sum_by_stretches(
+      stretches,
+      meal.seated,
+      minute => if own_weight(person, :floor(meal.section), minute) > 0 { 1 } else { 0 },
+      stretch => minutes_in_crew(stretch, i),
+    )
+  }
+}
+
+spec fn minutes_in_crews(stretches: [Stretch], person: Int) -> Int {
+  opaque
+
+  stretches.sum(stretch => minutes_in_crew(stretch, person))
+}
+
+spec fn minutes_in_crew(stretch: Stretch, person: Int) -> Int {
+  is_on_duty = 0 <= person < stretch.crew.size and stretch.crew[person] > 0
+  if is_on_duty { stretch.during.to - stretch.during.from } else { 0 }
+}

@@ -14,6 +14,8 @@ pub spec fn own_weight(person: Person, work: Work, minute: Int) -> Int {
 }
 
 pub spec fn minutes_served(person: Person, meal: Table) -> Int {
+  claim result <= end_of_day
+
   minutes_in(meal.seated).count(minute => own_weight(person, :floor(meal.section), minute) > 0)
 }
 

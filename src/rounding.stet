@@ -18,6 +18,9 @@ pub fn nat(number: Int) -> Nat {
 pub fn apportion(coins: Int, points: [Nat]) -> List<Int>? {
   require coins >= 0
 
+  claim never panics except ["deep recursion"]
+  claim terminates
+
   spec all_points = points.sum(each => each.value())
   claim (result is none) == (coins > 0 and every each in points { each.value() == 0 })
   claim if result is some(shares) {
@@ -42,10 +45,14 @@ pub fn apportion(coins: Int, points: [Nat]) -> List<Int>? {
       == coins * points[..at].sum(earlier => earlier.value())
 
     exact = nat(coins).mul(each).div_rem(whole) else panic("the whole isn't 0")
+    prove each.value() <= all_points
+    prove exact.quotient.value() <= coins
     shares.push(Int(exact.quotient.to_u64() else panic("a share is at most all the coins")))
     losses.push(exact.remainder)
   }
 
+  prove every share in shares { share >= 0 }
+  prove shares.sum() <= coins
   var left = coins - shares.sum()
   while left > 0 {
     invariant shares.size == points.size and losses.size == points.size
@@ -60,6 +67,7 @@ pub fn apportion(coins: Int, points: [Nat]) -> List<Int>? {
     }
 
     next = find_largest(losses)
+    prove shares[next] <= shares.sum()
     shares[next] += 1
     losses[next] = Nat.zero()
     left -= 1

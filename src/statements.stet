@@ -12,6 +12,10 @@ pub data TooMuchInTips {}
 
 // Returns a statement for each of the staff, even for those who get nothing.
 pub fn statements(day: Day) -> List<Statement> {
+  // No day makes it panic. The exception is for `big`, which recurses on very long numbers.
+  claim never panics except ["deep recursion"]
+  claim terminates
+
   spec all_tips = day.tables.sum(meal => meal.tip.units)
   claim fails
     == (all_tips > Int.max_value() or any meal in day.tables { tips.is_unclaimed(day, meal) })
@@ -87,13 +91,19 @@ fn total_tips(day: Day) -> Soles? {
 fn statement_for(day: Day, shares: [List<Share>], person: Size) -> Statement {
   proved require person < day.staff.size and shares.size == day.tables.size
   proved require every i, row in shares { tips.is_sound(row, day, day.tables[i]) }
+  proved require day.tables.sum(meal => meal.tip.units) <= Int.max_value()
 
+  claim never panics
   claim is_statement_of(result, day.staff[person], day)
   claim result.total.units == shares.sum(row => amount_at(row, person))
 
   var lines = List<Line>(), total: Amount = 0
   for at, meal in day.tables {
+    invariant total.units <= day.tables[..at].sum(done => done.tip.units)
+
     share = shares[at][person]
+    prove share.floor.units + share.prep.units <= meal.tip.units
+    prove day.tables[..at + 1].sum(done => done.tip.units) <= Int.max_value()
     if share == Share { minutes: 0, floor: 0, prep: 0 } { continue }
     lines.push(Line { meal, share })
     total += share.floor + share.prep

@@ -20,6 +20,10 @@ pub data NobodyOnDuty { meal: Table }
 
 // Returns a list for each of the day's tables, which has a share for each of its staff.
 pub fn share_tips(day: Day) -> List<List<Share>> fails NobodyOnDuty {
+  // No day makes it panic. The exception is for `big`, which recurses on very long numbers.
+  claim never panics except ["deep recursion"]
+  claim terminates
+
   claim fails == any meal in day.tables { is_unclaimed(day, meal) }
   claim if succeeds {
     result.size == day.tables.size
@@ -119,6 +123,8 @@ spec fn measures_preparation(preparation: [Nat], day: Day) -> Bool {
 }
 
 fn preparation_points(day: Day) -> List<Nat> {
+  claim never panics except ["deep recursion"]
+  claim terminates
   claim marks_who_prepared(result, day), measures_preparation(result, day)
 
   if day.opening == 0 { return List.filled(day.staff.size, Nat.zero()) }
@@ -141,6 +147,8 @@ fn preparation_points(day: Day) -> List<Nat> {
 fn share_tip(day: Day, meal: Table, preparation: [Nat]) -> List<Share>? {
   proved require marks_who_prepared(preparation, day), measures_preparation(preparation, day)
 
+  claim never panics except ["deep recursion"]
+  claim terminates
   claim if result is some(shares) { is_sound(shares, day, meal) }
   claim (result is none) == is_unclaimed(day, meal)
   claim if result is some(shares) { is_earned(shares, day, meal) }
@@ -154,17 +162,7 @@ fn share_tip(day: Day, meal: Table, preparation: [Nat]) -> List<Share>? {
   service = points.floor_points(stretches, day.staff.size)
   floor = try apportion((meal.tip - portion).units, service)
 
-  prove every i, person in day.staff {
-    stretches.sum(stretch => minutes_in_crew(stretch, i)) == minutes_served(person, meal)
-  } by {
-    sum_by_stretches(
-      stretches,
-      meal.seated,
-      minute => if own_weight(person, :floor(meal.section), minute) > 0 { 1 } else { 0 },
-      stretch => minutes_in_crew(stretch, i),
-    )
-  }
-
+  proof duty_by_minutes(stretches, day.staff, meal)
   shares = List.filled_by(day.staff.size, person => Share {
     minutes: minutes_on_duty(stretches, person),
     floor: Soles.units(floor[person]),
@@ -189,12 +187,11 @@ fn cooks_portion(tip: Amount, percent: Percent, preparation: [Nat]) -> Amount {
 }
 
 fn minutes_on_duty(stretches: [Stretch], person: Size) -> Size {
-  claim result == stretches.sum(stretch => minutes_in_crew(stretch, person))
+  proved require every stretch in stretches { person < stretch.crew.size }
+  proved require minutes_in_crews(stretches, person) <= records.end_of_day
+
+  claim never panics
+  claim result == minutes_in_crews(stretches, person)
 
   stretches.sum(stretch => if stretch.crew[person] > 0 { stretch.during.minutes() } else { 0 })
-}
-
-spec fn minutes_in_crew(stretch: Stretch, person: Int) -> Int {
-  is_on_duty = 0 <= person < stretch.crew.size and stretch.crew[person] > 0
-  if is_on_duty { stretch.during.to - stretch.during.from } else { 0 }
 }
