@@ -27,6 +27,14 @@ pub fn statements(day: Day) -> List<Statement> {
     every i, statement in result { is_statement_of(statement, day.staff[i], day) }
   }
 
+  // The lines are the shares that `share_tips` gives, each under its own table.
+  claim if succeeds {
+    spec by_table = share_tips(day)
+    every i, statement in result {
+      statement.lines == lines_due(day, by_table, i, day.tables.size)
+    }
+  }
+
   // Nobody gets a floor share from a table that was seated after they left.
   claim if succeeds {
     every i, statement in result {
@@ -74,6 +82,19 @@ pub spec fn is_statement_of(statement: Statement, person: Person, day: Day) -> B
     }
 }
 
+// A person's lines for the day's first `count` tables: one for each table that they served,
+// whatever its tip, or that paid them for preparation.
+pub spec fn lines_due(day: Day, shares: [List<Share>], person: Int, count: Int) -> [Line] {
+  decreases count
+
+  worker = day.staff.get(person) else return []
+  meal = day.tables.get(count - 1) else return []
+  row = shares.get(count - 1) else return []
+  share = row.get(person) else return []
+  earlier = lines_due(day, shares, person, count - 1)
+  if served(worker, meal) or share.prep > 0 { earlier + [Line { meal, share }] } else { earlier }
+}
+
 spec fn amount_at(shares: [Share], person: Int) -> Int {
   if shares.get(person) is some(share) { share.floor.units + share.prep.units } else { 0 }
 }
@@ -94,12 +115,14 @@ fn statement_for(day: Day, shares: [List<Share>], person: Size) -> Statement {
   proved require day.tables.sum(meal => meal.tip.units) <= Int.max_value()
 
   claim never panics
+  claim result.lines == lines_due(day, shares, person, day.tables.size)
   claim is_statement_of(result, day.staff[person], day)
   claim result.total.units == shares.sum(row => amount_at(row, person))
 
   var lines = List<Line>(), total: Amount = 0
   for at, meal in day.tables {
     invariant total.units <= day.tables[..at].sum(done => done.tip.units)
+    invariant lines == lines_due(day, shares, person, at)
 
     share = shares[at][person]
     prove share.floor.units + share.prep.units <= meal.tip.units

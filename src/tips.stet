@@ -50,11 +50,12 @@ pub fn share_tips(day: Day) -> List<List<Share>> fails NobodyOnDuty {
 }
 
 // The shares add up to the tip, the cooks have their portion, and each share goes to somebody who
-// did that work.
+// did that work. Just those who served have any minutes.
 pub spec fn is_sound(shares: [Share], day: Day, meal: Table) -> Bool {
   shares.size == day.staff.size
     and shares.sum(share => share.floor.units + share.prep.units) == meal.tip.units
     and shares.sum(share => share.prep.units) == owed_to_cooks(day, meal)
+    and (every i, share in shares { (share.minutes > 0) == served(day.staff[i], meal) })
     and (every i, share in shares {
       if share.floor > 0 { served(day.staff[i], meal) }
     })
@@ -192,6 +193,7 @@ fn minutes_on_duty(stretches: [Stretch], person: Size) -> Size {
 
   claim never panics
   claim result == minutes_in_crews(stretches, person)
+  claim (result > 0) == any stretch in stretches { stretch.crew[person] > 0 }
 
   stretches.sum(stretch => if stretch.crew[person] > 0 { stretch.during.minutes() } else { 0 })
 }
