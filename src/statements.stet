@@ -1,4 +1,6 @@
 // Gives each person a statement of what they get, table by table.
+part by_tables
+
 import ./records { Amount, Day, Person, Soles, Table }
 import ./tips { Share, prepared, served, share_tips }
 
@@ -35,6 +37,13 @@ pub fn statements(day: Day) -> List<Statement> {
     }
   }
 
+  // One table's lines, over all the statements, add up to its tip.
+  claim if succeeds {
+    every meal in day.tables {
+      result.sum(statement => paid_by(meal, statement.lines)) == tips_left_by(meal, day)
+    }
+  }
+
   // Nobody gets a floor share from a table that was seated after they left.
   claim if succeeds {
     every i, statement in result {
@@ -68,6 +77,12 @@ pub fn statements(day: Day) -> List<Statement> {
   prove all.sum(statement => statement.total.units)
     == range_list(0, day.staff.size).sum(person => shares.sum(row => amount_at(row, person)))
 
+  prove every meal in day.tables {
+    all.sum(statement => paid_by(meal, statement.lines)) == tips_left_by(meal, day)
+  } by {
+    lines_add_up(all, day, shares, meal)
+  }
+
   all
 }
 
@@ -95,6 +110,24 @@ pub spec fn lines_due(day: Day, shares: [List<Share>], person: Int, count: Int) 
   if served(worker, meal) or share.prep > 0 { earlier + [Line { meal, share }] } else { earlier }
 }
 
+pub spec fn paid_by(meal: Table, lines: [Line]) -> Int {
+  lines.sum(line => if line.meal == meal {
+    line.share.floor.units + line.share.prep.units
+  } else {
+    0
+  })
+}
+
+// Split bills may be alike in every field. Their lines can't be told apart, so they count together.
+pub spec fn tips_left_by(meal: Table, day: Day) -> Int {
+  day.tables.sum(other => if other == meal { meal.tip.units } else { 0 })
+}
+
+spec fn are_sound(shares: [List<Share>], day: Day) -> Bool {
+  shares.size == day.tables.size
+    and every i, row in shares { tips.is_sound(row, day, day.tables[i]) }
+}
+
 spec fn amount_at(shares: [Share], person: Int) -> Int {
   if shares.get(person) is some(share) { share.floor.units + share.prep.units } else { 0 }
 }
@@ -110,8 +143,7 @@ fn total_tips(day: Day) -> Soles? {
 // A table is listed if the person was on duty for it, even if that earned nothing, or if it paid
 // them for preparation.
 fn statement_for(day: Day, shares: [List<Share>], person: Size) -> Statement {
-  proved require person < day.staff.size and shares.size == day.tables.size
-  proved require every i, row in shares { tips.is_sound(row, day, day.tables[i]) }
+  proved require person < day.staff.size and are_sound(shares, day)
   proved require day.tables.sum(meal => meal.tip.units) <= Int.max_value()
 
   claim never panics
