@@ -34,7 +34,7 @@ pub proof fn splitting_changes_no_share(day: Day, split: Day, who: Size, at: Siz
   same_duty_same_shares(day, split)
 }
 
-spec fn differs_only_in_staff(day: Day, other: Day) -> Bool {
+pub spec fn differs_only_in_staff(day: Day, other: Day) -> Bool {
   other.opening == day.opening
     and other.prep_percent == day.prep_percent
     and other.tables == day.tables

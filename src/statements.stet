@@ -1,7 +1,7 @@
 // Gives each person a statement of what they get, table by table.
-part by_tables
+part by_tables, split_statements
 
-import ./records { Amount, Day, Person, Soles, Table }
+import ./records { Amount, Day, Minute, Person, Soles, Table }
 import ./tips { Share, prepared, served, share_tips }
 
 pub data Line { meal: Table, share: Share }
