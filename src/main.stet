@@ -21,6 +21,9 @@ Options is cli.Cli { file as "FILE", person as "--person NAME" }
 data NotOnStaff { name: Text }
 
 fn output_for(input: [u8], person: Text? = none) -> Text {
+  // No file makes the reader, the sharing or the layout panic, short of running out of stack.
+  claim never panics except ["deep recursion"]
+
   all = statements.statements(read_day(input))
   name = person else return report.day_text(all)
   own = all.first_where(each => unicode.name_key(each.person) == unicode.name_key(name))
