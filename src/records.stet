@@ -20,7 +20,14 @@ pub fn Span.minutes(self) -> Minute { @to - @from }
 
 pub fn Span.has(self, minute: Minute) -> Bool { @from <= minute < @to }
 
-pub fn Span.overlaps(self, other: Span) -> Bool { @from < other.to and other.from < @to }
+pub fn Span.overlaps(self, other: Span) -> Bool {
+  // They share a minute. If adjoining spans overlapped too, no shift could be split.
+  claim result == any minute in @from..@to { other.has(minute) }
+
+  // If they share any minute, they share the later of their first ones.
+  prove if @from < other.to and other.from < @to { other.has(max(@from, other.from)) }
+  @from < other.to and other.from < @to
+}
 
 pub data Role {
   weight: Weight,              // for time on duty while a table is seated

@@ -25,6 +25,10 @@ pub fn share_tips(day: Day) -> List<List<Share>> fails NobodyOnDuty {
   claim terminates
 
   claim fails == any meal in day.tables { is_unclaimed(day, meal) }
+  claim if fails refusal {
+    day.tables.has(refusal.meal) and is_unclaimed(day, refusal.meal)
+  }
+
   claim if succeeds {
     result.size == day.tables.size
       and every i, shares in result { is_sound(shares, day, day.tables[i]) }
