@@ -54,6 +54,11 @@ test "every record is read" {
 
 test "a bill that's closed in the minute that it's opened lasts that minute" {
   expect read_day(sample.replace("17:00", "13:00")).tables[0].seated == Span { from: 780, to: 781 }
+  expect refusal(`"13:00", "closed": "17:00"`, `"47:59", "closed": "47:59"`) == "accepted"
+
+  // No minute begins at the day's end.
+  expect refusal(`"13:00", "closed": "17:00"`, `"48:00", "closed": "48:00"`)
+    .starts_with("table 7: 48:00-48:00 doesn't end")
 }
 
 test "a slip in the records is refused, with whose it is" {
@@ -78,6 +83,7 @@ test "a value that's out of range is refused, with where it is" {
   expect refusal("0.5", "-0.5") == `"roles.*.weight, line 6": must be at least 0`
   expect refusal("13:00", "1pm") == `"tables[0].opened": must be a time from 00:00 to 48:00`
   expect refusal("Beto", " ") == `"staff[1].name": can't be blank`
+  expect refusal(`"7"`, `""`) == `"tables[0].name": can't be blank`
   expect refusal("breaks", "brakes")
     == `"staff[0]": line 17: the name at column 7 isn't allowed here`
 }

@@ -1,5 +1,9 @@
 // These tests run the real main on a simulated machine.
+import sim
 import server/scenarios { CommandResult, run_command }
+import ./model { any_day, model_shares }
+import ./records { Day, Shift, Soles, Span }
+import ./written_day { day_json, time_text }
 
 const sunday: Str = embed "../examples/sunday.json"
 const sunday_statements: Str = embed "../examples/sunday.txt"
@@ -23,6 +27,8 @@ test "--person prints one statement, however the name is capitalized" with scena
   with_tool(() => {
     ines = sunday_statements.split_text("\n\n").get(2) else panic("Inés is third")
     expect run_command("sunday.json --person INÉS") == CommandResult { stdout: "{ines}\n" }
+    expect run_command("sunday.json --person ' inés '") == CommandResult { stdout: "{ines}\n" }
+    expect run_command("sunday.json --person In") == refused("In isn't in the staff list")
     expect run_command("sunday.json --person Zoe") == refused("Zoe isn't in the staff list")
   })
 }
@@ -84,4 +90,72 @@ test "a damaged file is refused, or else shared in full" (position: u16, new_byt
   if new_byte is some(byte) { input[index] = byte } else { _ = input.remove(index) }
   output = output_for(input) catch _ { return }
   expect output.ends_with("S/ {read_day(input).tables.sum(meal => meal.tip)}\n")
+}
+
+// The widths of the columns are left to the Sunday example.
+fn single_spaced(text: Str) -> Text {
+  text.lines().map(line => line.words().list().join(" ") + "\n").join("")
+}
+
+fn model_statement(day: Day, person: Size) -> Text {
+  var text = "{day.staff[person].name}\nTable Section Seated Tip Minutes Floor Prep Share\n"
+  var floor: Soles = 0, prep: Soles = 0
+  for meal in day.tables {
+    shares = model_shares(day, meal) else panic("the day can be shared")
+    own = shares[person]
+    if own.minutes == 0 and own.prep == 0 { continue }
+    seated = "{time_text(meal.seated.from)}-{time_text(meal.seated.to)}"
+    text.add("{meal.name} {meal.section} {seated} {meal.tip} ")
+    text.add("{own.minutes} {own.floor} {own.prep} {own.floor + own.prep}\n")
+    floor += own.floor
+    prep += own.prep
+  }
+
+  text + "Total {floor} {prep} {floor + prep}\n"
+}
+
+// Every table has somebody to go to, and one may be listed twice, as a bill that's split evenly is.
+fn any_shared_day(largest_tip: u16) -> Day {
+  var day = any_day(largest_tip)
+
+  // A file is refused if it has a break or an assignment that misses every shift.
+  for edit person in day.staff {
+    shifts = person.shifts.map(shift => shift.during)
+    person.breaks.retain(pause => shifts.any(shift => shift.overlaps(pause)))
+    person.assignments.retain(each => shifts.any(shift => shift.overlaps(each.during)))
+  }
+
+  day.tables = day.tables.filter(meal => model_shares(day, meal) is not none)
+  if day.tables.get(Sim.below(3)) is some(meal) { day.tables.push(meal) }
+  day
+}
+
+test "the text that a file gives agrees with the model" (largest_tip: u16) {
+  day = any_shared_day(largest_tip)
+  var everybody = ""
+  for i, person in day.staff {
+    expected = model_statement(day, i)
+    expect single_spaced(output_for(day_json(day), person.name)) == expected
+    everybody.add("{expected}\n")
+  }
+
+  expect single_spaced(output_for(day_json(day)))
+    == "{everybody}Shared in all: S/ {day.tables.sum(meal => meal.tip)}\n"
+}
+
+test "splitting shifts in the file changes nothing that's printed" (largest_tip: u16) {
+  day = any_shared_day(largest_tip)
+  var split = copy day
+  for edit person in split.staff { person.shifts = person.shifts.flat_map(split_anywhere) }
+  expect output_for(day_json(split)) == output_for(day_json(day))
+}
+
+fn split_anywhere(shift: Shift) -> List<Shift> {
+  Span { from, to } = shift.during
+  if to - from == 1 { return [shift] }
+  minute = from + 1 + Sim.below(to - from - 1)
+  [
+    Shift { ..shift, during: Span { from: minute, to } },
+    Shift { ..shift, during: Span { from, to: minute } },
+  ]
 }

@@ -91,7 +91,7 @@ fn divide(coins: Int, points: [Int]) -> List<Int> {
   shares
 }
 
-fn model_shares(day: Day, meal: Table) -> List<Share>? {
+pub fn model_shares(day: Day, meal: Table) -> List<Share>? {
   var prep = day.staff.map(_ => 0), floor = day.staff.map(_ => 0), minutes = day.staff.map(_ => 0)
   for minute in 0..day.opening {
     for i, person in day.staff { prep[i] += weight(person, minute, none) }
