@@ -48,6 +48,7 @@ pub spec fn are_floor_points(points: [Nat], stretches: [Stretch], worth: Int) ->
     }
 }
 
+// Shows the prover which worth the claim's `any` means.
 proof fn worth_exists(points: [Nat], stretches: [Stretch], found: Worth) {
   require are_floor_points(points, stretches, found.points)
 
@@ -69,13 +70,7 @@ pub fn prep_points(stretches: [Stretch], staff_size: Size) -> List<Nat> {
   }
 
   var points = List.filled(staff_size, Nat.zero())
-  for at, stretch in stretches {
-    invariant every person in 0..staff_size {
-      points[person].value() == stretches[..at].sum(done => weighted_minutes(done, person))
-    }
-
-    award(edit points, stretch, nat(1))
-  }
+  for stretch in stretches { award(edit points, stretch, nat(1)) }
 
   points
 }

@@ -45,13 +45,14 @@ pub fn apportion(coins: Int, points: [Nat]) -> List<Int>? {
       == coins * points[..at].sum(earlier => earlier.value())
 
     exact = nat(coins).mul(each).div_rem(whole) else panic("the whole isn't 0")
+
+    // Nobody has more than all the points, so nobody gets more than all the coins.
     prove each.value() <= all_points
     prove exact.quotient.value() <= coins
     shares.push(Int(exact.quotient.to_u64() else panic("a share is at most all the coins")))
     losses.push(exact.remainder)
   }
 
-  prove every share in shares { share >= 0 }
   prove shares.sum() <= coins
   var left = coins - shares.sum()
   while left > 0 {

@@ -20,10 +20,8 @@ pub proof fn splitting_changes_no_statement(
   tips.splitting_changes_no_share(day, split, who, at, minute)
   if statements(day) returns before and statements(split) returns after {
     shares = share_tips(day)
-    prove share_tips(split) == shares
     prove every i in 0..day.staff.size { after[i] == before[i] } by {
       same_shares_same_lines(day, split, shares, i, day.tables.size)
-      prove after[i].lines == before[i].lines
     }
   }
 }

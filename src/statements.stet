@@ -77,6 +77,7 @@ pub fn statements(day: Day) -> List<Statement> {
   prove all.sum(statement => statement.total.units)
     == range_list(0, day.staff.size).sum(person => shares.sum(row => amount_at(row, person)))
 
+  // The same goes for each table alone.
   prove every meal in day.tables {
     all.sum(statement => paid_by(meal, statement.lines)) == tips_left_by(meal, day)
   } by {
@@ -153,12 +154,11 @@ fn statement_for(day: Day, shares: [List<Share>], person: Size) -> Statement {
 
   var lines = List<Line>(), total: Amount = 0
   for at, meal in day.tables {
-    invariant total.units <= day.tables[..at].sum(done => done.tip.units)
+    // The lines so far are right, and their total fits because the tips' does.
     invariant lines == lines_due(day, shares, person, at)
+    invariant total.units <= day.tables[..at].sum(done => done.tip.units)
 
     share = shares[at][person]
-    prove share.floor.units + share.prep.units <= meal.tip.units
-    prove day.tables[..at + 1].sum(done => done.tip.units) <= Int.max_value()
     if share == Share { minutes: 0, floor: 0, prep: 0 } { continue }
     lines.push(Line { meal, share })
     total += share.floor + share.prep

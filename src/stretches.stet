@@ -80,10 +80,6 @@ fn join_equal(span: Span, crews: [Crew]) -> List<Stretch> {
 
   var stretches = List<Stretch>(), from = span.from
   for minute in span.from..span.to {
-    invariant every earlier in span.from..from {
-      any stretch in stretches { stretch.during.has(earlier) }
-    }
-
     invariant if stretches.last() is some(last) {
       stretches[0].during.from == span.from
         and last.during.to == from
@@ -158,7 +154,6 @@ pub proof fn sum_by_stretches(
 
   last = stretches[stretches.size - 1].during
   if stretches.size > 1 {
-    prove every i in 0..stretches.size { span.from < stretches[i].during.to }
     earlier = Span { from: span.from, to: last.from }
     sum_by_stretches(stretches[..stretches.size - 1], earlier, per_minute, per_stretch)
   }

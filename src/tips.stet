@@ -174,6 +174,7 @@ fn share_tip(day: Day, meal: Table, preparation: [Nat]) -> List<Share>? {
     prep: Soles.units(prep[person]),
   })
 
+  // Whatever worth `floor_points` gave a minute, the records give the same points for it.
   prove every worth: Worth {
     if points.are_floor_points(service, stretches, worth.points) {
       is_floor_earned(shares, day, meal, worth)
