@@ -21,14 +21,16 @@
    a céntimo.
 
 ## Other rules
-- A table that's opened and closed in the same minute counts as seated for that minute.
+- A table that's opened and closed in the same minute counts as seated for that minute. At 48:00,
+  when the day has no minute left, it's refused.
+- A minute counts as serving a table only if the person's floor weight is above 0.
 - A table's name may appear many times, even at the same time, as with split bills.
 - One person's assignments may overlap, and so may their breaks. Somebody who is assigned to two
   sections has their full weight in both.
 - A break or an assignment may run past a shift, but the file is refused if one misses all of that
   person's shifts.
-- The file is refused if it has an unknown field, role or section, a blank name, or two staff whose
-  names differ only in case or in spaces at the ends. `--person` ignores those differences too.
-- A statement lists the tables that the person was on duty for, even with no tip, and those that paid
-  them for preparation. Somebody with neither gets an empty statement.
+- The file is refused if it has an unknown field, role or section, a person or a table with a blank
+  name, or two staff whose names differ only in case or in spaces at the ends. `--person` ignores
+  those differences too.
+- Somebody who served no table and wasn't paid for preparation gets an empty statement.
 - The cooks' portion rounds up from half a céntimo.

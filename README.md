@@ -54,24 +54,33 @@ Build a `Day` from the types in [src/records.stet](src/records.stet), or read on
 whole program that does so.
 
 ## What's proved, and what's tested
-These are proved for any `Day`, of calls that return:
-- A table's shares add up to its tip exactly, and the cooks' shares to their portion. The statements
-  add up to the day's tips, and each statement's lines to its total.
+These are proved of `statements`, for any `Day`:
+- One table's lines, over all the statements, add up to its tip exactly. Bills that are alike in every
+  field count together. The cooks' shares add up to their portion, each statement's lines to its
+  total, and the statements to the day's tips.
+- A statement has a line for just the tables that the person served, even with no tip, or that paid
+  them for preparation. They're in the day's order, and each has what `share_tips` gives that person
+  from that table.
 - A floor share goes only to somebody who was on duty for the table while it was seated, so never to
   somebody who had left. A preparation share goes only to somebody who prepared before opening.
-- Splitting one shift into two adjoining records changes none of the shares that `share_tips` gives,
-  nor whether it refuses the day.
-- A `Day` is refused only if a table's floor part has nobody to go to, or if the tips add up to more
+- Each floor share, and each preparation share, is less than a céntimo from what the person's time and
+  weight earn of that part of the tip, and isn't negative. A line's minutes are those that they served
+  the table. [src/earnings.stet](src/earnings.stet) says what's earned, a minute at a time.
+- Splitting one shift into two adjoining records changes no statement, nor whether the day is refused.
+- A `Day` is refused just if a table's floor part has nobody to go to, or if the tips add up to more
   céntimos than fit in 64 bits.
-- The steps are each right: a meal is cut just where the weights on duty change, the points are in
-  exact proportion, and rounding gives no negative share and moves none by as much as a céntimo.
+- The call ends, and nothing in it panics or overflows.
+
+It's also proved that no file makes the command panic or overflow as it parses the records or lays out
+the text. The proofs don't cover running out of memory or stack, or how long a day takes, and they
+rely on the claims of Stet's own libraries.
 
 These are only tested:
-- That the steps together give each person the right amount, who gets a spare céntimo, and the minutes
-  shown. They're compared with a slow model on generated days, and the amounts with exact fractions
-  on a day of 150 staff and 1,000 tables.
-- Which table each line of a statement names, reading the file, the printed text and the command.
-- That no arithmetic overflows. It's also checked at run time, where it would stop the program.
+- Who gets a spare céntimo. That's compared with a slow model on generated days, and with exact
+  fractions on a day of 150 staff and 1,000 tables.
+- That a file is read as the right `Day`, and that the text shows what the statements say, including
+  its own sums and `--person`. The text from generated files is compared with the model's.
+- Which files the reader refuses, the messages and the exit codes.
 
 The library checks at run time that a span ends after it starts, that numbers are in range, and that
 one person's shifts don't overlap. The file's reader refuses those with a message.
