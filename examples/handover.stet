@@ -1,5 +1,5 @@
-import /src/records { Day, Person, Role, Shift, Span, Table }
-import /src/statements { statements }
+import tips/records { Day, Person, Role, Shift, Span, Table }
+import tips/statements { statements }
 
 fn waiter(name: Text, from_hour: Int, to_hour: Int) -> Person {
   role = Role { weight: 1, all_sections: true }

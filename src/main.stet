@@ -4,11 +4,11 @@ import io
 import json
 import system
 import unicode
-import ./clock { span_text }
-import ./day_file { Mistake, read_day }
+import tips/clock { span_text }
+import tips/day_file { Mistake, read_day }
 import ./report
-import ./statements { TooMuchInTips }
-import ./tips { NobodyOnDuty }
+import tips/statements { TooMuchInTips }
+import tips { NobodyOnDuty }
 
 // Shares a day's tips by time on duty, and prints each person's statement.
 data Options {

@@ -1,8 +1,8 @@
 // Lays statements out as plain text.
 import printf
 import unicode { Align }
-import ./clock { span_text }
-import ./statements { Line, Statement }
+import tips/clock { span_text }
+import tips/statements { Line, Statement }
 
 const headings: List<Text> = [
   "Table", "Section", "Seated", "Tip", "Minutes", "Floor", "Prep", "Share",

@@ -10,6 +10,6 @@ cd "$folder"
 stet new till tool empty
 cd till
 stet add "$library" lima/tips
-sed 's|^import /src/|import lima/tips/|' "$library/examples/handover.stet" > src/main.stet
+sed 's|^import tips/|import lima/tips/|' "$library/examples/handover.stet" > src/main.stet
 stet run > printed.txt
 printf 'Ana 33.33\nBeto 16.67\n' | diff - printed.txt
