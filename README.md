@@ -4,7 +4,7 @@ Shares each table's tip among the staff who were working while it was seated, wi
 cooks who prepared before opening, and gives each person a statement by table. It's a library, with a
 small command that drives it.
 
-    stet build -o tmp/tips
+    stet build src/tips/main.stet -o tmp/tips
     tmp/tips examples/sunday.json                 # everybody's statement
     tmp/tips examples/sunday.json --person Inés   # just one
 
@@ -48,10 +48,13 @@ Times are `HH:MM`, and go on past midnight, as in `24:30`, up to `48:00`. A reco
 minute and not the one at which it ends. Numbers may have two decimal places.
 
 ## The library
-Build a `Day` from the types in [src/records.stet](src/records.stet), or read one with
-`day_file.read_day`. Then `statements.statements(day)` gives the shares by person, and
-`tips.share_tips(day)` gives them by table. [examples/handover.stet](examples/handover.stet) is a
-whole program that does so.
+In your own Stet project, run `stet add DIR lima/tips`, where DIR is this folder and `lima` is any scope
+that you choose. Then import `lima/tips`, `lima/tips/statements` and so on.
+
+Build a `Day` from the types in [records.stet](records.stet), or read one with `day_file.read_day`.
+Then `statements.statements(day)` gives the shares by person, and `tips.share_tips(day)` gives them by
+table. `clock` reads and writes times. [examples/handover.stet](examples/handover.stet) is a whole
+program, which needs only the scope added to its imports.
 
 ## What's proved, and what's tested
 These are proved of `statements`, for any `Day`:

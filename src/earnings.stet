@@ -2,7 +2,7 @@
 //
 // This goes a minute at a time. It knows nothing of the code's cuts, points or rounding, so that a
 // slip in those can't change it too.
-import ./records { Day, Person, Span, Table, Work, end_of_day }
+import ../records { Day, Person, Span, Table, Work, end_of_day }
 
 pub spec fn minutes_in(span: Span) -> [Int] { range_list(span.from, span.to) }
 

@@ -1,4 +1,4 @@
-import ./records { Assignment, Minute, Person, Role, Shift, Span }
+import ../records { Assignment, Minute, Person, Role, Shift, Span }
 
 pub const waiter = Role { weight: 3 }
 pub const cook = Role { weight: 1, prep_weight: 2, all_sections: true }

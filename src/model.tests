@@ -1,8 +1,8 @@
 // Compares the library with a slow model on generated days. The model goes a minute at a time,
 // makes no cuts, and calls nothing of the library's.
 import sim
-import ./records { Assignment, Day, Hundredths, Person, Role, Shift, Soles, Span, Table }
-import ./tips { NobodyOnDuty, Share, share_tips }
+import ../records { Assignment, Day, Hundredths, Person, Role, Shift, Soles, Span, Table }
+import ../tips { NobodyOnDuty, Share, share_tips }
 
 // Days are short and small, so that records often meet and overlap.
 const day_minutes = 24

@@ -1,5 +1,5 @@
 import ./helpers { span }
-import ./records { Hundredths }
+import ../records { Hundredths }
 import ./rounding { apportion }
 
 fn stretch(from: Int, to: Int, take crew: Crew) -> Stretch {

@@ -2,7 +2,7 @@
 //
 // The records are only read through `weight_at`, a minute at a time. So where one record ends and
 // the next begins makes no difference, unless somebody's weight changes there.
-import ./records { Minute, Person, Span, Weight, Work }
+import ../records { Minute, Person, Span, Weight, Work }
 
 // Each person's weight, in the order of the staff list.
 pub type Crew = List<Weight>

@@ -1,5 +1,5 @@
 import ./helpers { cook, span, waiter, worker }
-import ./records { Shift }
+import ../records { Shift }
 
 test "a meal is cut at a break and at a handover" {
   ana = Person { ..worker("Ana", waiter, 0, 60), breaks: [span(40, 45)] }

@@ -1,5 +1,5 @@
 // Writes a day as the manager's file, so that tests can give generated days to the command.
-import ./records { Day, Person, Role, Span, Table }
+import ../../records { Day, Person, Role, Span, Table }
 
 pub fn day_json(day: Day) -> Text {
   roles = Set.of(day.staff.flat_map(person => person.shifts.map(shift => role_entry(shift.role))))

@@ -1,4 +1,5 @@
 // What the manager records about one day, and what that says about who was on duty when.
+pub module
 
 pub type Soles = Decimal(2)
 pub type Amount = Soles where it >= 0

@@ -1,4 +1,4 @@
-import ./helpers { cook, span, waiter, worker }
+import ./src/helpers { cook, span, waiter, worker }
 
 fn two_lunches(first_tip: Amount, second_tip: Amount) -> Day {
   Day {

@@ -1,4 +1,4 @@
-import ./helpers { waiter }
+import ./src/helpers { waiter }
 
 const sample = """
   \{

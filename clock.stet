@@ -1,4 +1,6 @@
 // Times of day as a manager writes them. The hours go on past midnight, so 24:30 follows 23:30.
+pub module
+
 import ./records { Minute, Span }
 
 pub data ClockTime { minute: Minute }

@@ -1,12 +1,12 @@
 // These tests run the real main on a simulated machine.
 import sim
 import server/scenarios { CommandResult, run_command }
-import ./model { any_day, model_shares }
-import ./records { Day, Shift, Soles, Span }
+import ../model { any_day, model_shares }
+import ../../records { Day, Shift, Soles, Span }
 import ./written_day { day_json, time_text }
 
-const sunday: Str = embed "../examples/sunday.json"
-const sunday_statements: Str = embed "../examples/sunday.txt"
+const sunday: Str = embed "../../examples/sunday.json"
+const sunday_statements: Str = embed "../../examples/sunday.txt"
 
 fn with_tool(scene: fn()) {
   scenarios.run(main, autostart: false, files: [("sunday.json", sunday)], scene)

@@ -1,12 +1,18 @@
 // Shares each table's tip among the staff. This is where a user of the library starts.
+pub module
+
 part by_minutes, splitting
 
 import big { Nat }
-import ./earnings { Worth, floor_earned, minutes_served, own_weight, prep_earned, splits_evenly }
-import ./points
 import ./records { Amount, Day, Minute, Percent, Person, Shift, Soles, Span, Table, Work }
-import ./rounding { apportion, is_near }
-import ./stretches { Stretch, cut, has_same_duty, is_cut_of, same_duty_same_cuts, sum_by_stretches }
+import ./src/earnings {
+  Worth, floor_earned, minutes_served, own_weight, prep_earned, splits_evenly,
+}
+import ./src/points
+import ./src/rounding { apportion, is_near }
+import ./src/stretches {
+  Stretch, cut, has_same_duty, is_cut_of, same_duty_same_cuts, sum_by_stretches,
+}
 
 // What one person gets from one table.
 pub data Share {
@@ -77,7 +83,7 @@ pub spec fn is_earned(shares: [Share], day: Day, meal: Table) -> Bool {
     and any worth: Worth { is_floor_earned(shares, day, meal, worth) }
 }
 
-pub spec fn is_floor_earned(shares: [Share], day: Day, meal: Table, worth: Worth) -> Bool {
+spec fn is_floor_earned(shares: [Share], day: Day, meal: Table, worth: Worth) -> Bool {
   coins = meal.tip.units - owed_to_cooks(day, meal)
   all = day.staff.sum(person => floor_earned(person, day.staff, meal, worth))
   splits_evenly(worth, day.staff, meal)
@@ -87,7 +93,7 @@ pub spec fn is_floor_earned(shares: [Share], day: Day, meal: Table, worth: Worth
     }
 }
 
-pub spec fn is_prep_earned(shares: [Share], day: Day, meal: Table) -> Bool {
+spec fn is_prep_earned(shares: [Share], day: Day, meal: Table) -> Bool {
   all = day.staff.sum(person => prep_earned(person, day))
   shares.size == day.staff.size and every i, person in day.staff {
     is_near(shares[i].prep.units, owed_to_cooks(day, meal), prep_earned(person, day), all)

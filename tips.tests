@@ -1,4 +1,4 @@
-import ./helpers { cook, span, waiter, worker }
+import ./src/helpers { cook, span, waiter, worker }
 import ./records { Role }
 
 fn lunch(take staff: List<Person>, tip: Amount) -> Day {

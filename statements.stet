@@ -1,4 +1,6 @@
 // Gives each person a statement of what they get, table by table.
+pub module
+
 part by_tables, split_statements
 
 import ./records { Amount, Day, Minute, Person, Soles, Table }
@@ -13,7 +15,7 @@ pub data Statement { person: Text, lines: List<Line>, total: Amount }
 pub data TooMuchInTips {}
 
 // Returns a statement for each of the staff, even for those who get nothing.
-pub fn statements(day: Day) -> List<Statement> {
+pub fn statements(day: Day) -> List<Statement> fails TooMuchInTips | tips.NobodyOnDuty {
   // No day makes it panic. The exception is for `big`, which recurses on very long numbers.
   claim never panics except ["deep recursion"]
   claim terminates

@@ -2,6 +2,8 @@
 //
 // A slip in the records would quietly move money from one person to another. So this refuses a name
 // that wasn't declared, and a record that can't have been meant.
+pub module
+
 import json { Json }
 import unicode
 import ./clock { ClockTime, span_text }

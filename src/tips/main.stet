@@ -3,12 +3,12 @@ import cli
 import io
 import json
 import system
+import tips { NobodyOnDuty }
 import unicode
 import tips/clock { span_text }
 import tips/day_file { Mistake, read_day }
-import ./report
 import tips/statements { TooMuchInTips }
-import tips { NobodyOnDuty }
+import ./report
 
 // Shares a day's tips by time on duty, and prints each person's statement.
 data Options {

@@ -1,4 +1,4 @@
-import ./helpers { cook, span, waiter }
+import ./src/helpers { cook, span, waiter }
 
 // Rosa cooks until minute 10, and then waits on the terrace and later the hall.
 fn rosa() -> Person {
