@@ -61,6 +61,22 @@ test "a bill that's closed in the minute that it's opened lasts that minute" {
     .starts_with("table 7: 48:00-48:00 doesn't end")
 }
 
+test "the opening and a table's times go on past midnight" {
+  expect read_day(sample.replace("12:00", "24:15")).opening == 1455
+  late = sample.replace("17:00", "48:00")
+  expect read_day(late).tables[0].seated == Span { from: 780, to: 2880 }
+  expect read_day(late.replace("13:00", "24:10")).tables[0].seated == Span { from: 1450, to: 2880 }
+}
+
+test "an amount that's left out is refused, and isn't taken for 0" {
+  expect refusal(`, "tip": 20.10`, "") == `"tables[0].tip": is needed`
+  expect refusal(`"prep_percent": 12.5,`, "") == `"prep_percent": is needed`
+  expect refusal(`"weight": 3`, "") == `"roles.*.weight, line 5": is needed`
+
+  // json gives the line of whatever follows the role, which for the last one is the next line.
+  expect refusal(`"weight": 0.5,`, "") == `"roles.*.weight, line 7": is needed`
+}
+
 test "a slip in the records is refused, with whose it is" {
   expect refusal("Beto", "ana ") == "ana : this name is in the staff list twice"
   expect refusal(`"role": "cook"`, `"role": "chef"`) == `Ana: the role "chef" isn't in "roles"`
