@@ -23,6 +23,13 @@ pub fn statements(day: Day) -> List<Statement> fails TooMuchInTips | tips.Nobody
   spec all_tips = day.tables.sum(meal => meal.tip.units)
   claim fails
     == (all_tips > Int.max_value() or any meal in day.tables { tips.is_unclaimed(day, meal) })
+
+  // A refusal gives a reason that's true, so the manager isn't sent to the wrong record.
+  claim if fails TooMuchInTips(_) { all_tips > Int.max_value() }
+  claim if fails tips.NobodyOnDuty(refusal) {
+    day.tables.has(refusal.meal) and tips.is_unclaimed(day, refusal.meal)
+  }
+
   claim if succeeds {
     result.size == day.staff.size and result.sum(statement => statement.total.units) == all_tips
   }
