@@ -69,9 +69,11 @@ These are proved of `statements`, for any `Day`:
 - Each floor share, and each preparation share, is less than a céntimo from what the person's time and
   weight earn of that part of the tip, and isn't negative. A line's minutes are those that they served
   the table. [src/earnings.stet](src/earnings.stet) says what's earned, a minute at a time.
+- Each part's spare céntimos go to those who lost the most by rounding down, or in a tie to whoever is
+  first in the staff list.
 - Splitting one shift into two adjoining records changes no statement, nor whether the day is refused.
 - A `Day` is refused just if a table's floor part has nobody to go to, or if the tips add up to more
-  céntimos than fit in 64 bits.
+  céntimos than fit in 64 bits. The reason that it gives, and any table that it names, are right.
 - The call ends, and nothing in it panics or overflows.
 
 It's also proved that no file makes the command panic or overflow as it parses the records or lays out
@@ -79,11 +81,13 @@ the text. The proofs don't cover running out of memory or stack, or how long a d
 rely on the claims of Stet's own libraries.
 
 These are only tested:
-- Who gets a spare céntimo. That's compared with a slow model on generated days, and with exact
-  fractions on a day of 150 staff and 1,000 tables.
 - That a file is read as the right `Day`, and that the text shows what the statements say, including
-  its own sums and `--person`. The text from generated files is compared with the model's.
+  its own sums and `--person`. The text from generated files is compared with a slow model's.
 - Which files the reader refuses, the messages and the exit codes.
+- That another project can add the library and call it.
+
+The shares are also compared with that model on generated days, and with exact fractions for 50 of
+the 1,000 tables in a day with 150 staff.
 
 The library checks at run time that a span ends after it starts, that numbers are in range, and that
 one person's shifts don't overlap. The file's reader refuses those with a message.

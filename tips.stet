@@ -9,7 +9,7 @@ import ./src/earnings {
   Worth, floor_earned, minutes_served, own_weight, prep_earned, splits_evenly,
 }
 import ./src/points
-import ./src/rounding { apportion, is_near }
+import ./src/rounding { apportion, are_in_turn, gain, is_near }
 import ./src/stretches {
   Stretch, cut, has_same_duty, is_cut_of, same_duty_same_cuts, sum_by_stretches,
 }
@@ -75,7 +75,7 @@ pub spec fn is_sound(shares: [Share], day: Day, meal: Table) -> Bool {
 }
 
 // Each person's minutes are those that they were on duty for the table, and each share is less than
-// a céntimo away from what their time and weight earned.
+// a céntimo away from what their time and weight earned. Nobody is passed over for a spare one.
 pub spec fn is_earned(shares: [Share], day: Day, meal: Table) -> Bool {
   shares.size == day.staff.size
     and every i, share in shares { share.minutes == minutes_served(day.staff[i], meal) }
@@ -91,13 +91,21 @@ spec fn is_floor_earned(shares: [Share], day: Day, meal: Table, worth: Worth) ->
     and every i, person in day.staff {
       is_near(shares[i].floor.units, coins, floor_earned(person, day.staff, meal, worth), all)
     }
+    and are_in_turn(shares.size, all, i => {
+      gain(shares[i].floor.units, coins, floor_earned(day.staff[i], day.staff, meal, worth), all)
+    })
 }
 
 spec fn is_prep_earned(shares: [Share], day: Day, meal: Table) -> Bool {
+  coins = owed_to_cooks(day, meal)
   all = day.staff.sum(person => prep_earned(person, day))
-  shares.size == day.staff.size and every i, person in day.staff {
-    is_near(shares[i].prep.units, owed_to_cooks(day, meal), prep_earned(person, day), all)
-  }
+  shares.size == day.staff.size
+    and every i, person in day.staff {
+      is_near(shares[i].prep.units, coins, prep_earned(person, day), all)
+    }
+    and are_in_turn(shares.size, all, i => {
+      gain(shares[i].prep.units, coins, prep_earned(day.staff[i], day), all)
+    })
 }
 
 pub spec fn served(person: Person, meal: Table) -> Bool {

@@ -34,6 +34,11 @@ pub fn apportion(coins: Int, points: [Nat]) -> List<Int>? {
     every i, share in shares { is_near(share, coins, points[i].value(), all_points) }
   }
 
+  // Nobody is passed over for a spare coin.
+  claim if result is some(shares) {
+    are_in_turn(shares.size, all_points, i => gain(shares[i], coins, points[i].value(), all_points))
+  }
+
   whole = total(points)
   if whole.is_zero() {
     return if coins == 0 { List.filled(points.size, 0) } else { none }
@@ -67,6 +72,12 @@ pub fn apportion(coins: Int, points: [Nat]) -> List<Int>? {
         and (share == 0 or points[i].value() > 0)
     }
 
+    invariant are_in_turn(
+      shares.size,
+      all_points,
+      i => gain(shares[i], coins, points[i].value(), all_points),
+    )
+
     next = find_largest(losses)
     prove shares[next] <= shares.sum()
     shares[next] += 1
@@ -84,6 +95,17 @@ pub spec fn is_near(share: Int, coins: Int, own: Int, all: Int) -> Bool {
   if all == 0 { share == 0 } else { (share - 1) * all < coins * own < (share + 1) * all }
 }
 
+// What rounding added to a share, in units of which `all` make a coin.
+pub spec fn gain(share: Int, coins: Int, own: Int, all: Int) -> Int { share * all - coins * own }
+
+// Rounding puts nobody more than a coin ahead of anybody else. A whole coin is a tie, which only
+// the earlier of the two may win. So the spare coins went to those who would have lost the most.
+pub spec fn are_in_turn(count: Int, coin: Int, gain_at: fn(Int) -> Int) -> Bool {
+  coin == 0 or every later in 0..count {
+    every earlier in 0..later { -coin < gain_at(earlier) - gain_at(later) <= coin }
+  }
+}
+
 fn total(numbers: [Nat]) -> Nat {
   claim result.value() == numbers.sum(number => number.value())
 
@@ -98,6 +120,7 @@ fn find_largest(numbers: [Nat]) -> Size {
 
   claim result < numbers.size
   claim every number in numbers { number.value() <= numbers[result].value() }
+  claim every i in 0..result { numbers[i].value() < numbers[result].value() }
 
   var largest: Size = 0
   for at, number in numbers {
