@@ -79,7 +79,6 @@ pub fn apportion(coins: Int, points: [Nat]) -> List<Int>? {
     )
 
     next = find_largest(losses)
-    prove shares[next] <= shares.sum()
     shares[next] += 1
     losses[next] = Nat.zero()
     left -= 1

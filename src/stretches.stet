@@ -80,6 +80,7 @@ fn join_equal(span: Span, crews: [Crew]) -> List<Stretch> {
 
   var stretches = List<Stretch>(), from = span.from
   for minute in span.from..span.to {
+    // The finished stretches reach to `from`, and the last of them has another crew than this run.
     invariant if stretches.last() is some(last) {
       stretches[0].during.from == span.from
         and last.during.to == from
